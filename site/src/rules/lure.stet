@@ -1,0 +1,79 @@
+// The lure is a tassel of spider silk. It skips if its line is lifting it when it meets the water,
+// sinks if the line isn't, and flies if the line holds it clear.
+import ./line { Body }
+import ./tick
+import ./vector { Vector, up }
+
+// A skip is recent for this long.
+pub const memory = 8s
+
+pub const mass = 0.1
+const gravity = 7.5
+const air_drag = 0.2
+const water_drag = 1.1
+const gravity_in_water = 1.9
+const sunk_depth = 0.25
+const deepest = 1.5
+const flying_height = 1.9
+const longest_hop = 2.2s
+
+pub type Gait = sinking | skipping | flying
+pub data Skip { place: Vector, time: Duration }
+
+pub type Lure {
+  pub readonly body: Body,
+  pub readonly gait: Gait = :flying,
+  pub readonly skips: List<Skip> = [],
+}
+  // Sinking or flying breaks the spell, and the count starts again.
+  claim @gait == :skipping or @skips.is_empty()
+
+pub fn Lure.new(position: Vector) -> Lure { Lure { body: Body { position } } }
+
+pub fn Lure.advance(edit self, pull: Vector, wind: Vector, now: Duration) {
+  // Only recent skips are remembered.
+  claim every skip in @skips { now - skip.time <= 8s }
+
+  if @body.position.z > 0.0 { @swing(pull, wind) } else { @wallow(pull) }
+  @skips.retain(skip => now - skip.time <= memory)
+
+  height = @body.position.z
+  if height < -sunk_depth {
+    @stop_skipping(:sinking)
+  } else if height <= 0.0 and pull.z / mass > gravity_in_water {
+    @skip(now)
+  } else if height > flying_height or (height > 0.0 and not @has_just_skipped(now)) {
+    @stop_skipping(:flying)
+  }
+}
+
+fn Lure.swing(edit self, pull: Vector, wind: Vector) {
+  drag = (wind - @body.velocity) * air_drag
+  @body.accelerate(pull / mass + drag - up(gravity), tick.seconds)
+}
+
+// Silk weighs little in the water, so a slight pull will bring it up.
+fn Lure.wallow(edit self, pull: Vector) {
+  @body.velocity.z = max(@body.velocity.z, -0.4)
+  @body.accelerate(pull / mass - @body.velocity * water_drag - up(gravity_in_water), tick.seconds)
+  @body.position.z = max(@body.position.z, -deepest)
+}
+
+// The water takes some of the lure's speed, and throws it back up.
+fn Lure.skip(edit self, now: Duration) {
+  place = @body.position.level()
+  glide = @body.velocity.level()
+  bounce = 1.9 + min(glide.length(), 4.0) * 0.15
+  @body = Body { position: place + up(0.01), velocity: glide * 0.7 + up(bounce) }
+  @gait = :skipping
+  @skips.push(Skip { place, time: now })
+}
+
+fn Lure.stop_skipping(edit self, gait: Gait) {
+  @gait = gait
+  @skips.clear()
+}
+
+fn Lure.has_just_skipped(self, now: Duration) -> Bool {
+  @skips.any(skip => now - skip.time <= longest_hop)
+}

@@ -1,0 +1,82 @@
+// The rig is all that hangs from the fisher's hand: the kite line, the kite, the lure line and the
+// lure. Nothing here is delayed on purpose. A move arrives late because the lines stretch and
+// swing.
+import ./line { Body, Line }
+import ./lure { Lure }
+import ./tick
+import ./vector { Vector, polar, up }
+import ./wind { Wind }
+
+pub const least_line = 7.0
+pub const most_line = 70.0
+const lure_line_length = 11.0
+const shortest_kite_line = 4.5
+
+// The reel starts slowly, so that a tap trims the line and a long press hauls it.
+const reel_speed = 8.0
+const reel_lag = 0.6
+
+// The kite's mass is 1, so these forces are accelerations too.
+const kite_drag = 1.3
+const kite_lift = 0.95
+const kite_weight = 3.0
+
+pub table Reel | direction: F64 {
+  haul_in      | -1.0
+  hold         | 0.0
+  let_out      | 1.0
+}
+
+pub type Rig {
+  pub readonly kite: Body,
+  pub readonly lure: Lure,
+  // The length of both lines together. The lure line is the last to come in.
+  pub readonly line_out: F64,
+  reeling_speed: F64 = 0.0,
+}
+
+// Starts with the kite already up, and the lure in the water below it.
+pub fn Rig.new(hand: Vector, wind: Wind, line_out: F64) -> Rig {
+  reach = line_out - lure_line_length
+  below = hand + polar(wind.angle, reach)
+  Rig { kite: Body { position: below + up(reach * 0.42) }, lure: Lure(below.level()), line_out }
+}
+
+// A longer line is springier, so it passes a move on more slowly.
+pub fn Rig.kite_line(self) -> Line {
+  length = max(@line_out - lure_line_length, shortest_kite_line)
+  Line { length, stiffness: 140.0 / length, damping: 1.0 }
+}
+
+pub fn Rig.lure_line(self) -> Line {
+  length = @line_out - @kite_line().length
+  Line { length, stiffness: 1.9 / length, damping: 0.02 }
+}
+
+pub fn Rig.reel(edit self, reel: Reel) {
+  goal = reel.direction * reel_speed
+  if goal * @reeling_speed <= 0.0 { @reeling_speed = 0.0 }
+  @reeling_speed = tick.ease(@reeling_speed, goal, reel_lag)
+  @line_out = (@line_out + @reeling_speed * tick.seconds).clamp(least_line, most_line)
+}
+
+pub fn Rig.advance(edit self, hand: Body, wind: Wind, now: Duration) {
+  air = wind.at(@kite.position, now)
+  on_lure = @lure_line().pull(@lure.body, @kite)
+  on_kite = @kite_line().pull(@kite, hand) + @lure_line().pull(@kite, @lure.body)
+  @kite.accelerate(on_kite + air_force(air - @kite.velocity, now) - up(kite_weight), tick.seconds)
+  @float_kite()
+  @lure.advance(on_lure, air, now)
+}
+
+// A leaf kite never sits still. It weaves from side to side, which keeps the lure dancing.
+fn air_force(airflow: Vector, now: Duration) -> Vector {
+  across = Vector { x: -airflow.y, y: airflow.x }
+  weave = 0.2 * (now.float_seconds() * 1.1).sin()
+  airflow * kite_drag + up(airflow.level().length() * kite_lift) + across * weave
+}
+
+fn Rig.float_kite(edit self) {
+  if @kite.position.z >= 0.0 { return }
+  @kite = Body { position: @kite.position.level(), velocity: @kite.velocity.level() }
+}

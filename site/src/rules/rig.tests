@@ -1,0 +1,81 @@
+import ./lure { Gait }
+
+const breeze = Wind {}
+
+// A rig that's flown from a hand, with no canoe under it.
+type Flight { rig: Rig, hand: Body, now: Duration = 0s }
+
+fn Flight.new(line_out: F64) -> Flight {
+  var flight = Flight { rig: Rig(up(1.0), breeze, line_out), hand: Body { position: up(1.0) } }
+  flight.run(20s)
+  flight
+}
+
+fn Flight.run(edit self, time: Duration, reel: Reel = :hold) {
+  for _ in 0..time / tick.length {
+    @now += tick.length
+    @hand.accelerate(Vector {}, tick.seconds)
+    @rig.reel(reel)
+    @rig.advance(@hand, breeze, @now)
+  }
+}
+
+fn gait_with(line_out: F64, downwind_speed: F64 = 0.0) -> Gait {
+  var flight = Flight(line_out)
+  flight.hand.velocity.x = downwind_speed
+  flight.run(20s)
+  flight.rig.lure.gait
+}
+
+test "too little line sinks the lure, and too much flies it" {
+  expect gait_with(28.0) == :sinking
+  expect gait_with(39.0) == :skipping
+  expect gait_with(50.0) == :flying
+}
+
+test "paddling into the wind lifts the lure, and running before it lowers the lure" {
+  expect gait_with(42.0) == :skipping and gait_with(42.0, downwind_speed: -3.0) == :flying
+  expect gait_with(48.0) == :flying and gait_with(48.0, downwind_speed: 2.0) == :skipping
+}
+
+test "a move arrives late at the kite, and later at the lure" {
+  var still = Flight(39.0), moving = Flight(39.0)
+  moving.hand.velocity = polar(F64(each(0..8)) * 45.0.to_radians(), 2.0)
+
+  // These are the times for which each has been within 2 m of where it would have been anyway.
+  var kite_delay = 0s, lure_delay = 0s
+  for _ in 0..100 {
+    still.run(100ms)
+    moving.run(100ms)
+    (before, after) = (still.rig, moving.rig)
+    if after.kite.position.distance_to(before.kite.position) < 2.0 { kite_delay += 100ms }
+    if after.lure.body.position.distance_to(before.lure.body.position) < 2.0 { lure_delay += 100ms }
+  }
+
+  // The hand took a second to go that far.
+  expect 1s < kite_delay < lure_delay < 8s
+}
+
+test "line that's let out faster than the kite can take it goes slack, and doesn't push" {
+  var flight = Flight(20.0)
+  flight.hand.velocity.x = 4.0
+  flight.run(3s, reel: :let_out)
+  (line, kite) = (flight.rig.kite_line(), flight.rig.kite)
+  expect line.slack(flight.hand.position, kite.position) > 1.0
+  expect line.pull(kite, flight.hand) == Vector {}
+}
+
+test "a kite that has fallen in the sea flies again" {
+  var flight = Flight(39.0)
+  flight.rig.kite = Body { position: Vector { x: -5.0 } }
+  flight.run(20s)
+  expect flight.rig.lure.gait == :skipping
+}
+
+test "the reel stops at both ends of the line" {
+  var flight = Flight(39.0)
+  flight.run(20s, reel: :let_out)
+  expect flight.rig.kite_line().length == 59.0 and flight.rig.lure_line().length == 11.0
+  flight.run(20s, reel: :haul_in)
+  expect flight.rig.kite_line().length == 4.5 and flight.rig.lure_line().length == 2.5
+}
