@@ -1,0 +1,96 @@
+// All the fish of one trip, and the catch. No other file can change either of them.
+import math { tau }
+import random
+import ./fish { Fish }
+import ./line { Body }
+import ./lure { Lure }
+import ./reef { Disc, Reef }
+import ./vector { Vector, polar }
+
+// `fish` is a position in the shoal's list.
+pub data Landing { fish: Int, time: Duration }
+
+pub type Shoal { pub readonly fish: List<Fish>, pub readonly landings: List<Landing> = [] }
+  // Each fish is landed only once.
+  claim every later in 0..@landings.size {
+    every earlier in 0..later { @landings[earlier].fish != @landings[later].fish }
+  }
+  // A fish that's in the catch is never back in the water.
+  claim every landing in @landings {
+    0 <= landing.fish < @fish.size and @fish[landing.fish].state == :landed
+  }
+
+pub fn Shoal.new(waters: Reef, seed: Int) -> Shoal {
+  var rng = random.new(seed), stock = List<Fish>()
+  for pool in waters.pools {
+    for i, species in pool.fish {
+      phase = tau * F64(i) / F64(pool.fish.size) + rng.float()
+      body = Body { position: pool.water.center + polar(phase, pool.water.radius / 2.0) }
+
+      // Weights go by 100 g, so those that are shown add up to the total that's shown.
+      grams = species.usual_grams * rng.between(80, 130) / 10_000 * 100
+      stock.push(Fish { species, grams, home: pool.water, body, phase })
+    }
+  }
+
+  Shoal { fish: stock }
+}
+
+pub fn Shoal.grams_landed(self) -> Int { @landings.sum(landing => @fish[landing.fish].grams) }
+
+pub fn Shoal.left_in(self, pool: Disc) -> Int {
+  @fish.count(one => one.is_free() and one.home == pool)
+}
+
+pub fn Shoal.swim(edit self, bait: Lure, canoe: Vector, now: Duration) {
+  for edit one in @fish { one.swim(bait, canoe, now) }
+}
+
+// Hooks the first fish that strikes, if any does, and says which it is.
+pub fn Shoal.strike(edit self, bait: Lure, canoe: Vector) -> Int? {
+  claim if result is some(i) {
+    0 <= i < old @fish.size and (old @fish)[i].will_strike(bait, canoe)
+  }
+
+  claim @fish.size == old @fish.size
+  claim every i in 0..@fish.size {
+    @fish[i].state == if result == i { :hooked } else { (old @fish)[i].state }
+  }
+
+  claim (result is none)
+    == every one in old @fish { not (one.will_strike(bait, canoe) and one.can_reach(bait)) }
+
+  striker = try @fish.find_where(one => one.will_strike(bait, canoe) and one.can_reach(bait))
+  @fish[striker].state = :hooked
+  striker
+}
+
+// Does nothing unless the fish is on the line.
+pub fn Shoal.land(edit self, which: Int, time: Duration) {
+  require 0 <= which < @fish.size
+  claim if (old @fish)[which].state == :hooked {
+    @landings == old @landings + [Landing { fish: which, time }]
+  } else {
+    identical(self, old self)
+  }
+
+  if @fish[which].state != :hooked { return }
+  @fish[which].state = :landed
+  @landings.push(Landing { fish: which, time })
+}
+
+// A fish that has torn free at `place` doesn't come back.
+pub fn Shoal.lose(edit self, which: Int, place: Vector) {
+  if @fish[which].state != :hooked { return }
+  @fish[which].state = :gone
+  @fish[which].body.position = place
+}
+
+// The fish of a pool that has been disturbed leave for good.
+pub fn Shoal.scare(edit self, pool: Disc) {
+  claim every one in @fish { not (one.is_free() and one.home == pool) }
+
+  for edit one in @fish {
+    if one.is_free() and one.home == pool { one.state = :gone }
+  }
+}

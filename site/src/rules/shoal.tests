@@ -1,0 +1,36 @@
+import ./helpers { skipped }
+import ./reefs
+
+const lagoon = reefs.all[0]
+const far_off = Vector { x: -500.0 }
+
+fn with_first_hooked() -> Shoal {
+  var shoal = Shoal(lagoon, 1)
+  expect shoal.strike(skipped(4, shoal.fish[0].body.position), far_off) == 0
+  shoal
+}
+
+test "a fish that's landed twice is counted once, and never strikes again" {
+  var shoal = with_first_hooked()
+  shoal.land(0, 5s)
+  shoal.land(0, 6s)
+  shoal.lose(0, Vector {})
+  expect shoal.landings == [Landing { fish: 0, time: 5s }]
+  expect shoal.grams_landed() == shoal.fish[0].grams
+  expect shoal.strike(skipped(4, shoal.fish[0].body.position), far_off) is none
+}
+
+test "a fish that was never hooked, or has torn free, can't be landed" {
+  var shoal = with_first_hooked()
+  shoal.lose(0, Vector {})
+  shoal.land(0, 5s)
+  shoal.land(1, 5s)
+  expect shoal.landings.is_empty() and shoal.grams_landed() == 0
+}
+
+test "a scare empties one pool, but leaves a hooked fish on the line" {
+  var shoal = with_first_hooked()
+  shoal.scare(lagoon.pools[0].water)
+  expect shoal.fish[0].state == :hooked
+  expect lagoon.pools.map(pool => shoal.left_in(pool.water)) == [0, 2, 2, 2, 1]
+}
