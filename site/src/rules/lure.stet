@@ -17,7 +17,7 @@ const deepest = 1.5
 const flying_height = 1.9
 const longest_hop = 2.2s
 
-pub type Gait = sinking | skipping | flying
+pub type Gait = sinking | skipping | flying | taken
 pub data Skip { place: Vector, time: Duration }
 
 pub type Lure {
@@ -34,6 +34,7 @@ pub fn Lure.advance(edit self, pull: Vector, wind: Vector, now: Duration) {
   // Only recent skips are remembered.
   claim every skip in @skips { now - skip.time <= 8s }
 
+  if @gait == :taken { @gait = :sinking }
   if @body.position.z > 0.0 { @swing(pull, wind) } else { @wallow(pull) }
   @skips.retain(skip => now - skip.time <= memory)
 
@@ -45,6 +46,13 @@ pub fn Lure.advance(edit self, pull: Vector, wind: Vector, now: Duration) {
   } else if height > flying_height or (height > 0.0 and not @has_just_skipped(now)) {
     @stop_skipping(:flying)
   }
+}
+
+// A fish has the lure, and swims at the surface with this `thrust`.
+pub fn Lure.tow(edit self, pull: Vector, thrust: Vector) {
+  @stop_skipping(:taken)
+  @body = Body { position: @body.position.level(), velocity: @body.velocity.level() }
+  @body.accelerate(pull.level() / mass + thrust - @body.velocity * water_drag, tick.seconds)
 }
 
 fn Lure.swing(edit self, pull: Vector, wind: Vector) {

@@ -14,7 +14,8 @@ const shortest_kite_line = 4.5
 
 // The reel starts slowly, so that a tap trims the line and a long press hauls it.
 const reel_speed = 8.0
-const reel_lag = 0.6
+const reel_speed_with_fish = 4.6
+const reel_lag = 0.45
 
 // The kite's mass is 1, so these forces are accelerations too.
 const kite_drag = 1.3
@@ -54,19 +55,23 @@ pub fn Rig.lure_line(self) -> Line {
 }
 
 pub fn Rig.reel(edit self, reel: Reel) {
-  goal = reel.direction * reel_speed
+  goal = reel.direction * (if @lure.gait == :taken { reel_speed_with_fish } else { reel_speed })
   if goal * @reeling_speed <= 0.0 { @reeling_speed = 0.0 }
   @reeling_speed = tick.ease(@reeling_speed, goal, reel_lag)
   @line_out = (@line_out + @reeling_speed * tick.seconds).clamp(least_line, most_line)
 }
 
-pub fn Rig.advance(edit self, hand: Body, wind: Wind, now: Duration) {
+pub fn Rig.advance(edit self, hand: Body, wind: Wind, now: Duration, fish_thrust: Vector? = none) {
   air = wind.at(@kite.position, now)
   on_lure = @lure_line().pull(@lure.body, @kite)
   on_kite = @kite_line().pull(@kite, hand) + @lure_line().pull(@kite, @lure.body)
   @kite.accelerate(on_kite + air_force(air - @kite.velocity, now) - up(kite_weight), tick.seconds)
   @float_kite()
-  @lure.advance(on_lure, air, now)
+  if fish_thrust is some(thrust) {
+    @lure.tow(on_lure, thrust)
+  } else {
+    @lure.advance(on_lure, air, now)
+  }
 }
 
 // A leaf kite never sits still. It weaves from side to side, which keeps the lure dancing.

@@ -1,0 +1,139 @@
+// One afternoon's fishing. This ties the other rules together, a tick at a time.
+import ./canoe { Canoe }
+import ./fight { Fight }
+import ./lure { Gait }
+import ./reef { Reef }
+import ./rig { Reel, Rig }
+import ./shoal { Shoal }
+import ./tick
+import ./vector { Vector }
+import ./wind { Wind }
+
+pub const daylight = 5m
+pub const fix_interval = 250ms
+const first_line_out = 28.0
+const landing_reach = 9.0
+
+pub data Input { paddle: Vector = Vector {}, reel: Reel = :hold }
+
+// Where the three were at one time, for the chart.
+pub data Fix { time: Duration, canoe: Vector, kite: Vector, lure: Vector, gait: Gait }
+
+pub type Happening =
+  | skip
+  | strike(fish: Int)
+  | landing(fish: Int)
+  | escape(fish: Int)
+  | scare(pool: Int)
+
+pub data Event { what: Happening, place: Vector, time: Duration }
+
+pub type Ending = sunset | fished_out | went_home
+
+pub type Trip {
+  pub readonly reef: Reef,
+  pub readonly wind: Wind,
+  pub readonly canoe: Canoe,
+  pub readonly rig: Rig,
+  pub readonly shoal: Shoal,
+  pub readonly fight: Fight? = none,
+  pub readonly time: Duration = 0s,
+  pub readonly ending: Ending? = none,
+  pub readonly track: List<Fix> = [],
+  pub readonly events: List<Event> = [],
+}
+
+// The seed sets the gusts and the weights of the fish.
+pub fn Trip.new(reef: Reef, seed: Int) -> Trip {
+  wind = Wind { ..reef.wind, head_start: F64(seed % 1000) }
+  canoe = Canoe(reef)
+  rig = Rig(canoe.hand().position, wind, first_line_out)
+  var trip = Trip { reef, wind, canoe, rig, shoal: Shoal(reef, seed) }
+  trip.track.push(trip.fix())
+  trip
+}
+
+pub fn Trip.fix(self) -> Fix {
+  Fix {
+    time: @time,
+    canoe: @canoe.body.position,
+    kite: @rig.kite.position,
+    lure: @rig.lure.body.position,
+    gait: @rig.lure.gait,
+  }
+}
+
+pub fn Trip.was_scared(self, pool: Int) -> Bool { @events.any(event => event.what == :scare(pool)) }
+
+pub fn Trip.events_after(self, time: Duration) -> [Event] {
+  @events[@events.partition_point(event => event.time <= time)..]
+}
+
+pub fn Trip.advance(edit self, input: Input) {
+  claim if old @ending is not none { identical(self, old self) }
+
+  if @ending is not none { return }
+  @time += tick.length
+  @move(input)
+  @scare_pools()
+  @shoal.swim(@rig.lure, @canoe.body.position, @time)
+  if @fight is none { @watch_for_strike() } else { @play_fish(input.reel) }
+
+  if @time.round_down(fix_interval) == @time { @track.push(@fix()) }
+  if @time >= daylight { @end(:sunset) }
+  if @is_fished_out() { @end(:fished_out) }
+}
+
+pub fn Trip.end(edit self, ending: Ending) {
+  if @ending is not none { return }
+  @ending = ending
+  if @track.last()?.time != @time { @track.push(@fix()) }
+}
+
+fn Trip.move(edit self, input: Input) {
+  away = @rig.lure.body.position - @canoe.body.position
+  @rig.reel(input.reel)
+  @canoe.advance(input.paddle, @rig.kite_line().pull(@canoe.hand(), @rig.kite), @reef)
+  @rig.advance(@canoe.hand(), @wind, @time, fish_thrust: @fight?.thrust(away, @time))
+  if @rig.lure.skips.last()?.time == @time { @note_at_lure(:skip) }
+}
+
+fn Trip.scare_pools(edit self) {
+  for i, pool in @reef.pools {
+    if @canoe.disturbs(pool.water) and @shoal.left_in(pool.water) > 0 {
+      @shoal.scare(pool.water)
+      @events.push(Event { what: :scare(i), place: pool.water.center, time: @time })
+    }
+  }
+}
+
+fn Trip.watch_for_strike(edit self) {
+  fish = @shoal.strike(@rig.lure, @canoe.body.position) else return
+  @fight = Fight { fish, species: @shoal.fish[fish].species, since: @time }
+  @note_at_lure(:strike(fish))
+}
+
+fn Trip.play_fish(edit self, reel: Reel) {
+  var fight = @fight.take() else return
+  fight.advance(reel == :haul_in, @time)
+  lure_at = @rig.lure.body.position
+  if lure_at.distance_to(@canoe.body.position) <= landing_reach {
+    @shoal.land(fight.fish, @time)
+    @note_at_lure(:landing(fight.fish))
+  } else if fight.silk <= 0.0 {
+    @shoal.lose(fight.fish, lure_at)
+    @note_at_lure(:escape(fight.fish))
+  } else {
+    @fight = fight
+  }
+}
+
+// The trip goes on for a moment after the last fish, so that the player sees what became of it.
+fn Trip.is_fished_out(self) -> Bool {
+  if @fight is not none or @shoal.fish.any(fish => fish.is_free()) { return false }
+  @events_after(@time - 2s).all(event => event.what == :skip)
+}
+
+fn Trip.note_at_lure(edit self, what: Happening) {
+  @events.push(Event { what, place: @rig.lure.body.position.level(), time: @time })
+}

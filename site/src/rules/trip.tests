@@ -1,0 +1,80 @@
+import ./reefs
+import ./vector { polar }
+
+const lagoon = reefs.all[0]
+
+fn Trip.run(edit self, time: Duration, input: Input = Input {}) {
+  for _ in 0..time / tick.length { @advance(input) }
+}
+
+// A trip in a steady wind, with the canoe placed so that the lure comes down in a pool.
+fn upwind_of(pool: Int, line_out: F64, meters: F64 = 36.0) -> Trip {
+  var trip = Trip(Reef { ..lagoon, wind: Wind {} }, 1)
+  trip.canoe.body.position = lagoon.pools[pool].water.center - polar(0.0, meters)
+  trip.rig = Rig(trip.canoe.hand().position, trip.wind, line_out)
+  trip
+}
+
+fn with_agujon_on() -> Trip {
+  var trip = upwind_of(2, 38.0)
+  while trip.fight is none and trip.time < 20s { trip.advance(Input {}) }
+  expect trip.fight?.species == :agujon
+  trip
+}
+
+fn Trip.story(self) -> List<Happening> {
+  @events.map(event => event.what).filter(what => what != :skip)
+}
+
+test "a fish that's hauled between its leaps is landed" {
+  var trip = with_agujon_on()
+  fish = trip.fight?.fish else panic("no fish")
+  while trip.fight is some(fight) {
+    trip.advance(Input { reel: if fight.leap(trip.time) is none { :haul_in } else { :hold } })
+  }
+
+  trip.run(5s)
+  expect trip.story() == [:strike(fish), :landing(fish)]
+  expect trip.shoal.landings.map(landing => landing.fish) == [fish]
+  expect trip.rig.lure.gait != :taken
+}
+
+test "a fish tears free if it's hauled through its leaps, or left too long" {
+  var trip = with_agujon_on()
+  fish = trip.fight?.fish else panic("no fish")
+  reel = each(Reel.haul_in, Reel.hold)
+  while trip.fight is not none { trip.advance(Input { reel }) }
+  expect trip.story() == [:strike(fish), :escape(fish)] and trip.shoal.landings.is_empty()
+}
+
+test "nothing strikes at a lure that sinks or flies over the pool" {
+  (line_out, meters, gait) = each((30.0, 21.0, Gait.sinking), (50.0, 42.0, Gait.flying))
+  var trip = upwind_of(2, line_out, meters: meters)
+  trip.run(30s)
+  expect lagoon.pools[2].water.has(trip.fix().lure) and trip.fix().gait == gait
+  expect trip.story().is_empty()
+}
+
+test "paddling up to a pool scares it, once" {
+  var trip = upwind_of(2, 10.0)
+  trip.run(2s, input: Input { paddle: polar(0.0, 1.0) })
+  expect not trip.was_scared(2)
+  trip.run(6s, input: Input { paddle: polar(0.0, 1.0) })
+  expect trip.story() == [:scare(2)] and trip.shoal.left_in(lagoon.pools[2].water) == 0
+}
+
+test "the trip ends soon after the last fish has gone" {
+  var trip = Trip(Reef { ..lagoon, pools: [lagoon.pools[2]] }, 1)
+  trip.canoe.body.position = lagoon.pools[2].water.center
+  trip.run(1.9s)
+  expect trip.ending is none
+  trip.run(0.2s)
+  expect trip.ending == :fished_out and trip.track.last() == trip.fix()
+}
+
+test "the trip ends at sunset, with four fixes for each second" {
+  var trip = Trip(lagoon, 1)
+  trip.run(6m)
+  trip.end(:went_home)
+  expect trip.ending == :sunset and trip.time == 5m and trip.track.size == 1201
+}
