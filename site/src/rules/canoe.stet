@@ -5,16 +5,16 @@ import ./reef { Disc, Reef }
 import ./tick
 import ./vector { Vector, polar, up }
 
-const thrust = 4.2
+const thrust = 4.76
 const forward_drag = 0.85
 const sideways_drag = 2.4
 const turning_speed = 2.6
-const mass = 70.0
+const mass = 100.0
 const half_beam = 2.0
 
 // These are radii of the ring of disturbed water.
 const resting_noise = 5.0
-const noise_per_speed = 1.5
+const noise_per_speed = 1.25
 const scraping_noise = 16.0
 
 pub data Canoe {

@@ -15,8 +15,8 @@ test "paddling hard is faster and louder than paddling gently, and resting is qu
   var hard = Canoe(strait), gentle = Canoe(strait)
   hard.paddle(Vector { x: 9.0 }, 10s)
   gentle.paddle(Vector { x: 0.3 }, 10s)
-  expect hard.body.velocity.x.is_near(4.94, 0.05) and hard.noise.is_near(12.4, 0.1)
-  expect gentle.body.velocity.x.is_near(1.48, 0.05) and gentle.noise.is_near(7.2, 0.1)
+  expect hard.body.velocity.x.is_near(5.6, 0.05) and hard.noise.is_near(12.0, 0.1)
+  expect gentle.body.velocity.x.is_near(1.68, 0.05) and gentle.noise.is_near(7.1, 0.1)
   hard.paddle(Vector {}, 10s)
   expect hard.noise.is_near(5.0, 0.1)
 }

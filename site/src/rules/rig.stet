@@ -13,7 +13,7 @@ const lure_line_length = 11.0
 const shortest_kite_line = 4.5
 
 // The reel starts slowly, so that a tap trims the line and a long press hauls it.
-const reel_speed = 8.0
+const reel_speed = 7.0
 const reel_speed_with_fish = 4.6
 const reel_lag = 0.45
 
@@ -59,13 +59,14 @@ pub fn Rig.reel(edit self, reel: Reel) {
   if goal * @reeling_speed <= 0.0 { @reeling_speed = 0.0 }
   @reeling_speed = tick.ease(@reeling_speed, goal, reel_lag)
   @line_out = (@line_out + @reeling_speed * tick.seconds).clamp(least_line, most_line)
+  if @line_out == least_line or @line_out == most_line { @reeling_speed = 0.0 }
 }
 
 pub fn Rig.advance(edit self, hand: Body, wind: Wind, now: Duration, fish_thrust: Vector? = none) {
   air = wind.at(@kite.position, now)
   on_lure = @lure_line().pull(@lure.body, @kite)
   on_kite = @kite_line().pull(@kite, hand) + @lure_line().pull(@kite, @lure.body)
-  @kite.accelerate(on_kite + air_force(air - @kite.velocity, now) - up(kite_weight), tick.seconds)
+  @kite.accelerate(on_kite + @air_force(air - @kite.velocity, now) - up(kite_weight), tick.seconds)
   @float_kite()
   if fish_thrust is some(thrust) {
     @lure.tow(on_lure, thrust)
@@ -75,10 +76,14 @@ pub fn Rig.advance(edit self, hand: Body, wind: Wind, now: Duration, fish_thrust
 }
 
 // A leaf kite never sits still. It weaves from side to side, which keeps the lure dancing.
-fn air_force(airflow: Vector, now: Duration) -> Vector {
+fn Rig.air_force(self, airflow: Vector, now: Duration) -> Vector {
   across = Vector { x: -airflow.y, y: airflow.x }
   weave = 0.2 * (now.float_seconds() * 1.1).sin()
-  airflow * kite_drag + up(airflow.level().length() * kite_lift) + across * weave
+
+  // A real kite climbs while it's hauled and drops while it's given line, so trimming it makes
+  // things worse at first. This one's lift ignores most of the airflow that the reel causes.
+  airspeed = max(airflow.level().length() + @reeling_speed * 0.7, 0.0)
+  airflow * kite_drag + up(airspeed * kite_lift) + across * weave
 }
 
 fn Rig.float_kite(edit self) {

@@ -9,7 +9,7 @@ import ./tick
 import ./vector { Vector }
 import ./wind { Wind }
 
-pub const daylight = 5m
+pub const daylight = 6m
 pub const fix_interval = 250ms
 const first_line_out = 28.0
 const landing_reach = 9.0

@@ -74,7 +74,7 @@ test "the trip ends soon after the last fish has gone" {
 
 test "the trip ends at sunset, with four fixes for each second" {
   var trip = Trip(lagoon, 1)
-  trip.run(6m)
+  trip.run(7m)
   trip.end(:went_home)
-  expect trip.ending == :sunset and trip.time == 5m and trip.track.size == 1201
+  expect trip.ending == :sunset and trip.time == 6m and trip.track.size == 1441
 }
