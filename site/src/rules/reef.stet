@@ -1,4 +1,5 @@
 // The shape of a reef. It's coral everywhere inside its rim, apart from its channels and pools.
+import math { tau }
 import ./species { Species }
 import ./vector { Vector, polar }
 import ./wind { Wind }
@@ -50,6 +51,8 @@ pub fn Reef.rim(self, angle: F64) -> Vector {
   spurs = 0.008 * (angle * 19.0).sin() + 0.005 * (angle * 43.0).sin()
   polar(angle, oblong * (1.0 + bays + spurs))
 }
+
+pub fn Reef.outline(self) -> List<Vector> { List.filled_by(240, i => @rim(tau * F64(i) / 240.0)) }
 
 pub fn Reef.is_ocean(self, place: Vector) -> Bool {
   place.level().length() > @rim(place.angle()).length()

@@ -1,0 +1,42 @@
+// The canvas that fills the window.
+import browser
+import ./draw/camera { Camera }
+import ./draw/scene
+import ./draw/seabed
+import ./game
+
+pub view Sea() {
+  // Each reef gets a new canvas, and so a new seabed.
+  <canvas
+    id="sea"
+    key={game.trip.reef.name}
+    role="img"
+    aria-label="The canoe, its kite and the lure, on {game.trip.reef.name}"
+    on.mount={await keep_painted(element)}
+  ></canvas>
+}
+
+fn keep_painted(canvas: HTMLCanvasElement) {
+  pen = canvas.get_context("2d") else return
+  baked_seabed = seabed.bake(game.trip.reef)
+  var painted: (Camera, Duration)? = none
+  loop {
+    _ = await Window.next_frame()
+    (width, height) = Window.size()
+    lens = Camera(game.trip, F64(max(width, 1)), F64(max(height, 1)))
+    if painted == (lens, game.trip.time) { continue }
+
+    sharpness = min(window.device_pixel_ratio, 2.0)
+    resize(canvas, lens.width * sharpness, lens.height * sharpness)
+    pen.set_transform(sharpness, 0, 0, sharpness, 0, 0)
+    scene.paint(pen, lens, game.trip, baked_seabed)
+    painted = (lens, game.trip.time)
+  }
+}
+
+// Setting a canvas's size wipes it, even if the size is the same.
+fn resize(canvas: HTMLCanvasElement, width: F64, height: F64) {
+  (columns, rows) = (width.to_int_clamped(), height.to_int_clamped())
+  if canvas.width != columns { canvas.width = columns }
+  if canvas.height != rows { canvas.height = rows }
+}

@@ -1,0 +1,23 @@
+import test_tabs { BrowserTab, TestColor, css, open_tab, wait }
+import ./rules/reefs
+import ./rules/trip { Trip }
+import ./rules/vector { Vector }
+
+with test_tabs
+
+// The color at a place in the world, while the canoe is still near its start.
+fn color_of(tab: BrowserTab, place: Vector) -> TestColor {
+  pixel = Camera(Trip(reefs.all[0], 1), 1280.0, 800.0).project(place)
+  tab.color_at(css("#sea"), pixel.x, pixel.y)
+}
+
+test "the pool, the channel and the island are painted where the rules have them" {
+  tab = open_tab("/")
+  wait(50ms)
+  pool = color_of(tab, Vector { x: -54.0, y: 16.0 })
+  channel = color_of(tab, Vector { x: -88.0, y: 14.0 })
+  island = color_of(tab, Vector { x: -116.0, y: 43.0 })
+  expect pool.b > pool.g and pool.g < 120
+  expect channel.b > channel.g > 130
+  expect island.g > island.b + 20
+}
