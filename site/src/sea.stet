@@ -2,7 +2,6 @@
 import browser
 import ./draw/camera { Camera }
 import ./draw/scene
-import ./draw/seabed
 import ./game
 
 pub view Sea() {
@@ -18,7 +17,7 @@ pub view Sea() {
 
 fn keep_painted(canvas: HTMLCanvasElement) {
   pen = canvas.get_context("2d") else return
-  baked_seabed = seabed.bake(game.trip.reef)
+  scenery = scene.Scenery(pen, game.trip.reef)
   var painted: (Camera, Duration)? = none
   loop {
     _ = await Window.next_frame()
@@ -29,7 +28,7 @@ fn keep_painted(canvas: HTMLCanvasElement) {
     sharpness = min(window.device_pixel_ratio, 2.0)
     resize(canvas, lens.width * sharpness, lens.height * sharpness)
     pen.set_transform(sharpness, 0, 0, sharpness, 0, 0)
-    scene.paint(pen, lens, game.trip, baked_seabed)
+    scene.paint(pen, lens, game.trip, scenery)
     painted = (lens, game.trip.time)
   }
 }

@@ -21,3 +21,13 @@ test "the pool, the channel and the island are painted where the rules have them
   expect channel.b > channel.g > 130
   expect island.g > island.b + 20
 }
+
+test "the canoe is painted on the water, and the kite above it" {
+  tab = open_tab("/")
+  wait(50ms)
+  start = Trip(reefs.all[0], 1).fix()
+  hull = color_of(tab, start.canoe + Vector { x: 0.3, y: -2.2 })
+  kite = color_of(tab, start.kite + Vector { x: 0.6 })
+  expect hull.r > hull.g > hull.b and hull.g < 100
+  expect kite.r > 200 and kite.b < 100
+}

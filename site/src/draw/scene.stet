@@ -1,15 +1,64 @@
 // Paints one frame, from the seabed up. The picture depends on nothing but the trip.
 import browser
+import ../rules/reef { Reef }
 import ../rules/trip { Trip }
+import ../rules/vector { Vector }
+import ./boat
 import ./brush { Pen }
 import ./camera { Camera }
+import ./palms
 import ./seabed
+import ./surface
+import ./tackle
 
-pub fn paint(pen: Pen, lens: Camera, outing: Trip, baked_seabed: HTMLCanvasElement) {
+// The parts of a reef's picture that are made only once.
+pub type Scenery { floor: HTMLCanvasElement, sunlight: CanvasPattern?, rim: List<Vector> }
+
+pub fn Scenery.new(pen: Pen, waters: Reef) -> Scenery {
+  sunlight = pen.create_pattern(surface.bake_sunlight(), "repeat")
+  Scenery { floor: seabed.bake(waters), sunlight, rim: waters.outline() }
+}
+
+pub fn paint(pen: Pen, lens: Camera, outing: Trip, scenery: Scenery) {
   pen.fill_style = seabed.ocean_color
   pen.fill_rect(0, 0, lens.width, lens.height)
   pen.line_cap = :round
   pen.line_join = :round
 
-  brush.on_water(pen, lens, () => { seabed.paint(pen, baked_seabed) })
+  brush.on_water(pen, lens, () => {
+    paint_sea(pen, lens, outing, scenery)
+    paint_afloat(pen, outing)
+  })
+
+  palms.paint(pen, lens, outing)
+  paint_evening(pen, lens, outing.time)
+  tackle.paint(pen, lens, outing)
+}
+
+fn paint_sea(pen: Pen, lens: Camera, outing: Trip, scenery: Scenery) {
+  seconds = outing.time.float_seconds()
+  seabed.paint(pen, scenery.floor)
+  if scenery.sunlight is some(net) { surface.paint_sunlight(pen, lens, net, seconds) }
+  surface.paint_gusts(pen, lens, outing.wind, outing.time)
+  surface.paint_wavelets(pen, lens, outing.wind, outing.time)
+  surface.paint_surf(pen, lens, scenery.rim, seconds)
+}
+
+fn paint_afloat(pen: Pen, outing: Trip) {
+  tackle.paint_trails(pen, outing)
+  tackle.paint_shadows(pen, outing.fix())
+  boat.paint_disturbance(pen, outing.canoe, outing.time.float_seconds())
+  boat.paint(pen, outing.canoe, outing.shoal.landings.size)
+}
+
+// The light turns gold in the west and violet in the east as the day runs out.
+fn paint_evening(pen: Pen, lens: Camera, time: Duration) {
+  glow = pen.create_linear_gradient(0, 0, lens.width, lens.height * 0.4)
+  glow.add_color_stop(0, "#ff8a3c")
+  glow.add_color_stop(0.5, "#c2487a")
+  glow.add_color_stop(1, "#2c1c66")
+  pen.global_alpha = (time.float_seconds() / trip.daylight.float_seconds()).powi(5) * 0.5
+  pen.fill_style = glow
+  pen.fill_rect(0, 0, lens.width, lens.height)
+  pen.global_alpha = 1
 }
