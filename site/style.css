@@ -2,5 +2,34 @@
 
 @palette { color: #b8431f; gray: warm }
 
+:root {
+  --font-heading: "Iowan Old Style", "Palatino Linotype", Palatino, Georgia, "Liberation Serif", serif;
+  --paper: #f9f0da;
+  --rule: #e0d0a8;
+  --ink: #15323f;
+  --rust: #b8431f;
+  --gold: #ffd257;
+}
+
 body { background: #0a3f68; overflow: hidden }
 main, #sea { position: fixed; inset: 0; width: 100%; height: 100%; max-width: none }
+#sea { touch-action: none; -webkit-user-select: none; user-select: none }
+h1, h2, h3, p { margin: 0 }
+
+.paper {
+  border-radius: 1rem;
+  background: var(--paper);
+  color: var(--ink);
+  box-shadow: 0 1rem 3rem rgb(4 30 48 / 0.45);
+}
+
+dialog h2 { font-size: 2rem }
+dialog .instructions { margin: 1rem 0 1.3rem }
+
+.instructions { display: grid; gap: 0.45rem; margin: 0; padding-left: 1.3rem; font-size: 0.86rem; line-height: 1.4 }
+.instructions li { margin: 0 }
+.instructions ::marker { color: var(--rust); font: italic 700 1.05rem var(--font-heading) }
+
+@media (hover: none) {
+  .for-keys { display: none }
+}

@@ -1,8 +1,40 @@
 // Bait Beyond the Reef: paddle a canoe, to steer a kite, to steer a lure.
+import widgets/dialog
+import ./controls
+import ./deck { Deck }
+import ./game
 import ./sea { Sea }
+import ./shore { Instructions, Shore }
 
 view Page() {
-  <main class="light">
+  <main class="light" on.keydown={press_key(event)} on.keyup={controls.release_key(event)}>
     <Sea/>
+    match game.phase {
+      :ashore | :home => <Shore/>
+      :fishing | :paused => <Deck/>
+    }
+    if game.phase == :paused { <Paused/> }
   </main>
+}
+
+fn press_key(event: KeyEvent) {
+  if game.phase != :fishing { return }
+  if event.key is "Escape" | "p" and not (event.repeat or event.ctrl or event.meta) {
+    // Otherwise this same Escape would close the dialog that it opens.
+    event.prevent_default()
+    game.pause()
+  } else {
+    controls.press_key(event)
+  }
+}
+
+view Paused() {
+  <dialog.Dialog aria-label="Paused" class="paper" on.close={game.resume()}>
+    <h2>"Paused"</h2>
+    <Instructions/>
+    <div class="row">
+      <button class="primary" autofocus on.click={game.resume()}>"Keep fishing"</button>
+      <button on.click={game.head_home()}>"Head home"</button>
+    </div>
+  </dialog.Dialog>
 }

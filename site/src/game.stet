@@ -1,23 +1,75 @@
 // The state of the page, and the loop that moves it on.
+import ./controls
 import ./rules/pilot
+import ./rules/reef { Reef }
 import ./rules/reefs
 import ./rules/tick
 import ./rules/trip { Trip }
 
 // A slow frame counts for no more than this, so a stall can't wreck a trip.
 const longest_frame_ms = 250.0
+const tick_ms = F64(tick.length.ms())
 
+// While the player is ashore, the trip is the pilot's.
+pub type Phase = ashore | fishing | paused | home
+
+pub var phase = Phase.ashore
 pub var trip = Trip(reefs.all[0], 1)
 
+pub fn go_ashore(waters: Reef) {
+  @trip = Trip(waters, 1)
+  @phase = :ashore
+}
+
+pub fn set_out() {
+  controls.release_all()
+  @trip = Trip(@trip.reef, Random.below(1_000_000))
+  @phase = :fishing
+}
+
+pub fn pause() {
+  controls.release_all()
+  if @phase == :fishing { @phase = :paused }
+}
+
+pub fn resume() {
+  if @phase == :paused { @phase = :fishing }
+}
+
+pub fn head_home() {
+  @trip.end(:went_home)
+  @phase = :home
+}
+
 task run_trip {
+  run while @phase is :ashore | :fishing
+
   var last_frame = await Window.next_frame(), owed_ms = 0.0
   loop {
     now = await Window.next_frame()
     owed_ms += min(now - last_frame, longest_frame_ms)
     last_frame = now
-    while owed_ms >= F64(tick.length.ms()) {
-      owed_ms -= F64(tick.length.ms())
-      @trip.advance(pilot.steer(@trip))
-    }
+    ticks = (owed_ms / tick_ms).to_int_clamped()
+    owed_ms -= F64(ticks) * tick_ms
+    if @phase == :fishing { play(ticks) } else { demonstrate(ticks) }
+  }
+}
+
+fn play(ticks: Int) {
+  input = controls.input_for(@trip)
+  for _ in 0..ticks { @trip.advance(input) }
+  if @trip.ending is not none { @phase = :home }
+}
+
+fn demonstrate(ticks: Int) {
+  for _ in 0..ticks { @trip.advance(pilot.steer(@trip)) }
+  if @trip.ending is not none { @trip = Trip(@trip.reef, 1) }
+}
+
+// A key that's let go in another window is never reported, and the player isn't watching anyway.
+task pause_when_away {
+  loop {
+    await Window.wait_for(["blur"])
+    pause()
   }
 }

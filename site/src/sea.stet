@@ -2,7 +2,9 @@
 import browser
 import ./draw/camera { Camera }
 import ./draw/scene
+import ./controls
 import ./game
+import ./rules/vector { Vector }
 
 pub view Sea() {
   // Each reef gets a new canvas, and so a new seabed.
@@ -11,6 +13,11 @@ pub view Sea() {
     key={game.trip.reef.name}
     role="img"
     aria-label="The canoe, its kite and the lure, on {game.trip.reef.name}"
+    on.pointerdown={controls.press_water(event)}
+    on.pointermove={controls.drag_water(event)}
+    on.pointerup={controls.release_water(event)}
+    on.pointercancel={controls.release_water(event)}
+    on.contextmenu={event.prevent_default()}
     on.mount={await keep_painted(element)}
   ></canvas>
 }
@@ -21,8 +28,7 @@ fn keep_painted(canvas: HTMLCanvasElement) {
   var painted: (Camera, Duration)? = none
   loop {
     _ = await Window.next_frame()
-    (width, height) = Window.size()
-    lens = Camera(game.trip, F64(max(width, 1)), F64(max(height, 1)))
+    lens = current_camera()
     if painted == (lens, game.trip.time) { continue }
 
     sharpness = min(window.device_pixel_ratio, 2.0)
@@ -31,6 +37,15 @@ fn keep_painted(canvas: HTMLCanvasElement) {
     scene.paint(pen, lens, game.trip, scenery)
     painted = (lens, game.trip.time)
   }
+}
+
+// The first screen's card covers the left of the window, or the bottom of a narrow one, so the
+// camera makes room for it. These sizes go with shore.css.
+fn current_camera() -> Camera {
+  lens = camera.in_window(game.trip)
+  if game.phase != :ashore { return lens }
+  shift = if lens.width > 700.0 { Vector { x: -200.0 } } else { Vector { y: 310.0 } }
+  Camera { ..lens, center: lens.center + shift / lens.scale }
 }
 
 // Setting a canvas's size wipes it, even if the size is the same.

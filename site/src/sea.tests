@@ -8,13 +8,15 @@ with test_tabs
 // The color at a place in the world, while the canoe is still near its start.
 fn color_of(tab: BrowserTab, place: Vector) -> TestColor {
   pixel = Camera(Trip(reefs.all[0], 1), 1280.0, 800.0).project(place)
-  tab.color_at(css("#sea"), pixel.x, pixel.y)
+
+  // The picture is 200 pixels to the right, to clear the first screen's card.
+  tab.color_at(css("#sea"), pixel.x + 200.0, pixel.y)
 }
 
 test "the pool, the channel and the island are painted where the rules have them" {
   tab = open_tab("/")
   wait(50ms)
-  pool = color_of(tab, Vector { x: -54.0, y: 16.0 })
+  pool = color_of(tab, Vector { x: -54.0, y: 14.0 })
   channel = color_of(tab, Vector { x: -88.0, y: 14.0 })
   island = color_of(tab, Vector { x: -116.0, y: 43.0 })
   expect pool.b > pool.g and pool.g < 120
@@ -30,4 +32,16 @@ test "the canoe is painted on the water, and the kite above it" {
   kite = color_of(tab, start.kite + Vector { x: 0.6 })
   expect hull.r > hull.g > hull.b and hull.g < 100
   expect kite.r > 200 and kite.b < 100
+}
+
+test "each fish of the first pool is painted where it swims" {
+  tab = open_tab("/")
+  wait(50ms)
+  var outing = Trip(reefs.all[0], 1)
+  outing.advance(trip.Input {})
+  for one in outing.shoal.fish[..2] {
+    // A fish's position is the tip of its beak, which is thinner than a pixel.
+    back = one.body.position - one.body.velocity.direction() * 2.2
+    expect color_of(tab, back).g > 130
+  }
 }

@@ -19,6 +19,11 @@ pub fn Camera.new(outing: Trip, width: F64, height: F64) -> Camera {
   Camera { center, scale: min(width / across, height / down), width, height }
 }
 
+pub fn in_window(outing: Trip) -> Camera {
+  (width, height) = Window.size()
+  Camera(outing, F64(max(width, 1)), F64(max(height, 1)))
+}
+
 pub fn Camera.project(self, place: Vector) -> Vector {
   Vector {
     x: @width / 2.0 + (place.x - @center.x) * @scale,

@@ -6,6 +6,8 @@ import ../rules/vector { Vector }
 import ./boat
 import ./brush { Pen }
 import ./camera { Camera }
+import ./marks
+import ./needlefish
 import ./palms
 import ./seabed
 import ./surface
@@ -32,6 +34,8 @@ pub fn paint(pen: Pen, lens: Camera, outing: Trip, scenery: Scenery) {
 
   palms.paint(pen, lens, outing)
   paint_evening(pen, lens, outing.time)
+  marks.paint_pool_names(pen, lens, outing)
+  needlefish.paint(pen, lens, outing)
   tackle.paint(pen, lens, outing)
 }
 
@@ -45,6 +49,8 @@ fn paint_sea(pen: Pen, lens: Camera, outing: Trip, scenery: Scenery) {
 }
 
 fn paint_afloat(pen: Pen, outing: Trip) {
+  marks.paint_pools(pen, outing)
+  marks.paint_splashes(pen, outing)
   tackle.paint_trails(pen, outing)
   tackle.paint_shadows(pen, outing.fix())
   boat.paint_disturbance(pen, outing.canoe, outing.time.float_seconds())

@@ -22,7 +22,7 @@ pub fn bake(waters: Reef) -> HTMLCanvasElement {
   paint_flat(pen, waters, edit rng)
   paint_channels(pen, waters.channels())
   for pool in waters.pools {
-    if not waters.is_ocean(pool.water.center) { paint_pool(pen, pool.water) }
+    if not waters.is_ocean(pool.water.center) { paint_pool(pen, pool.water, edit rng) }
   }
 
   paint_corals(pen, waters, edit rng)
@@ -75,17 +75,36 @@ fn paint_channels(pen: Pen, channels: [Disc]) {
   }
 }
 
-fn paint_pool(pen: Pen, water: Disc) {
-  for coat in 0..20 {
-    spot(pen, water.center, water.radius + 1.8 - F64(coat) * 0.3, "rgb(9 74 132 / 0.14)")
+fn paint_pool(pen: Pen, water: Disc, edit rng: Rng) {
+  lobes = ragged(Disc { ..water, radius: water.radius * 1.3 }, edit rng)
+  for coat in 0..5 {
+    paint_discs(pen, lobes, F64(coat) * 0.6, "rgb(206 242 214 / 0.17)")
   }
+
+  paint_discs(pen, lobes, 0.0, "#3cbcc8")
+  for coat in 1..=18 {
+    paint_discs(pen, lobes, F64(coat) * -0.28, "rgb(9 70 128 / 0.15)")
+  }
+
+  for _ in 0..44 {
+    place = water.center + polar(rng.float() * tau, water.radius * (1.3 + rng.float() * 0.15))
+    paint_coral(pen, place, 0.4 + rng.float() * 0.7, edit rng)
+  }
+}
+
+// Some overlapping discs that roughly fill this one.
+fn ragged(whole: Disc, edit rng: Rng) -> List<Disc> {
+  List.filled_by(7, i => {
+    offset = polar(F64(i) * 0.9 + rng.float() * 0.5, whole.radius * (0.2 + 0.17 * rng.float()))
+    Disc { center: whole.center + offset, radius: whole.radius * 0.66 }
+  })
 }
 
 // Coral grows thickest along the banks, which shows the player where the canoe has to stop.
 fn paint_corals(pen: Pen, waters: Reef, edit rng: Rng) {
   for _ in 0..26_000 {
     place = anywhere(edit rng)
-    if waters.is_ocean(place) or waters.pools.any(pool => pool.water.gap_to(place) < 1.5) {
+    if waters.is_ocean(place) or waters.pools.any(pool => pool.water.gap_to(place) < 3.0) {
       continue
     }
 
@@ -110,14 +129,7 @@ fn paint_coral(pen: Pen, place: Vector, size: F64, edit rng: Rng) {
 }
 
 fn paint_islands(pen: Pen, islands: [Disc], edit rng: Rng) {
-  var shores = List<Disc>()
-  for island in islands {
-    for i in 0..6 {
-      center = island.center + polar(F64(i) + rng.float(), island.radius * 0.3 * rng.float())
-      shores.push(Disc { center, radius: island.radius * 0.72 })
-    }
-  }
-
+  shores = islands.flat_map(island => ragged(island, edit rng))
   for coat in 0..10 {
     paint_discs(pen, shores, F64(coat) * 0.5, "rgb(214 244 218 / 0.22)")
   }

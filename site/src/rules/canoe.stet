@@ -36,6 +36,9 @@ pub fn Canoe.hand(self) -> Body { Body { ..@body, position: @body.position + up(
 
 pub fn Canoe.disturbs(self, water: Disc) -> Bool { water.gap_to(@body.position) <= @noise }
 
+// Whether the ripples are within a few strokes of this water.
+pub fn Canoe.threatens(self, water: Disc) -> Bool { water.gap_to(@body.position) <= @noise + 6.0 }
+
 // `paddle` points the way to go, and its length is the effort, up to 1.
 pub fn Canoe.advance(edit self, paddle: Vector, pull: Vector, reef: Reef) {
   effort = min(paddle.length(), 1.0)

@@ -63,6 +63,8 @@ pub fn Trip.fix(self) -> Fix {
   }
 }
 
+pub fn Trip.lure_distance(self) -> F64 { @canoe.body.position.distance_to(@rig.lure.body.position) }
+
 pub fn Trip.was_scared(self, pool: Int) -> Bool { @events.any(event => event.what == :scare(pool)) }
 
 pub fn Trip.events_after(self, time: Duration) -> [Event] {
@@ -116,12 +118,11 @@ fn Trip.watch_for_strike(edit self) {
 fn Trip.play_fish(edit self, reel: Reel) {
   var fight = @fight.take() else return
   fight.advance(reel == :haul_in, @time)
-  lure_at = @rig.lure.body.position
-  if lure_at.distance_to(@canoe.body.position) <= landing_reach {
+  if @lure_distance() <= landing_reach {
     @shoal.land(fight.fish, @time)
     @note_at_lure(:landing(fight.fish))
   } else if fight.silk <= 0.0 {
-    @shoal.lose(fight.fish, lure_at)
+    @shoal.lose(fight.fish, @rig.lure.body.position)
     @note_at_lure(:escape(fight.fish))
   } else {
     @fight = fight

@@ -1,0 +1,53 @@
+import test_tabs { BrowserTab, css, wait }
+import ./helpers { number_in, push_off }
+
+with test_tabs
+
+// How many meters of line go out in the next two seconds.
+fn paid_out(tab: BrowserTab) -> F64 {
+  before = number_in(tab, "#line-out")
+  wait(2s)
+  number_in(tab, "#line-out") - before
+}
+
+test "X lets line out and Z hauls it in, for as long as each is held" {
+  tab = push_off()
+  expect number_in(tab, "#line-out") == 28.0 and paid_out(tab) == 0.0
+  tab.key_down("x")
+  expect paid_out(tab) == 11.0
+  tab.key_down("z")
+  expect paid_out(tab) == 0.0
+  tab.key_up("x")
+  expect paid_out(tab) == -11.0
+
+  // Shift changes the key's name before it's let go.
+  tab.key_down("shift")
+  tab.key_up("z")
+  expect paid_out(tab) == 0.0
+}
+
+test "the reel's buttons stop when the pointer slides off, or the touch is interrupted" {
+  tab = push_off()
+  tab.hover("Let out")
+  tab.pointer_down()
+  expect paid_out(tab) > 8.0
+  tab.point_at(css("#sea"), 200.0, 300.0)
+  expect paid_out(tab) == 0.0
+  tab.pointer_up()
+
+  tab.finger_down("Haul in", 10.0, 10.0)
+  expect paid_out(tab) < -8.0
+  tab.cancel_touch()
+  expect paid_out(tab) == 0.0
+}
+
+test "a pause stops the trip, and forgets the keys that were held" {
+  tab = push_off()
+  tab.key_down("x")
+  tab.press("escape")
+  expect tab.is_visible("Keep fishing") and paid_out(tab) == 0.0
+  tab.press("escape")
+  expect not tab.is_visible("Keep fishing") and paid_out(tab) == 0.0
+  tab.key_down("z")
+  expect paid_out(tab) == -11.0
+}

@@ -1,0 +1,38 @@
+.shore {
+  position: absolute;
+  top: 50%;
+  left: 1.5rem;
+  translate: 0 -50%;
+  display: grid;
+  gap: 0.9rem;
+  width: 25rem;
+  max-height: calc(100% - 2rem);
+  padding: 1.6rem;
+  overflow-y: auto;
+}
+
+h1 { font-size: 2.9rem; line-height: 0.98; letter-spacing: -0.02em }
+h1 em { display: block; color: var(--rust); font-weight: 400 }
+.lede { font: italic 1.08rem var(--font-heading) }
+.primary { min-height: 2.9rem; font-size: 1.05rem }
+.about-reef { margin-top: -0.3rem; font: italic 1rem var(--font-heading); text-align: center }
+
+.reefs { display: grid; grid-template-columns: repeat(3, 1fr); gap: 0.4rem }
+
+.reefs button {
+  display: grid;
+  gap: 0.1rem;
+  padding: 0.3rem 0.2rem;
+  border: 2px solid var(--rule);
+  border-radius: 0.6rem;
+  font-size: 0.76rem;
+  text-align: center;
+}
+
+.reefs button[aria-pressed="true"] { border-color: var(--rust); background: #fffaf0 }
+
+@media (max-width: 700px) {
+  .shore { inset: auto 0.5rem 0.5rem; translate: none; gap: 0.6rem; width: auto; padding: 1rem }
+  h1 { font-size: 1.9rem }
+  h1 em { display: inline }
+}

@@ -1,0 +1,48 @@
+// The first screen, where the player learns the game and picks a reef.
+import ./game
+import ./rules/reefs
+
+pub view Shore() {
+  <section class="shore paper">
+    <h1>"Bait Beyond " <em>"the Reef"</em></h1>
+    <p class="lede">"Paddle a canoe, to steer a kite, to steer a lure."</p>
+    <Instructions/>
+    <div class="reefs" role="group" aria-label="Reef">
+      for waters in reefs.all key waters.name {
+        <button
+          class="plain"
+          aria-label={waters.name}
+          aria-pressed={waters.name == game.trip.reef.name}
+          on.click={game.go_ashore(waters)}
+        >
+          <strong>{waters.name}</strong>
+        </button>
+      }
+    </div>
+    <p class="about-reef">{game.trip.reef.description}</p>
+    <button class="primary" on.click={game.set_out()}>"Push off"</button>
+  </section>
+}
+
+pub view Instructions() {
+  <ol class="instructions">
+    <li>
+      <strong>"Paddle"</strong>
+      " by pressing on the water"
+      <span class="for-keys">", or with the arrow keys"</span>
+      ". The kite follows late, and the lure later."
+    </li>
+    <li>
+      <strong>"Keep the lure skipping"</strong>
+      " in a pool. Let out line"
+      <span class="for-keys">" " <kbd>"X"</kbd></span>
+      " if it sinks, and haul in"
+      <span class="for-keys">" " <kbd>"Z"</kbd></span>
+      " if it flies."
+    </li>
+    <li>
+      <strong>"Stay away."</strong> " If your ripples touch a pool, its fish are gone for good."
+    </li>
+    <li><strong>"Haul in"</strong> " a fish that strikes, but let go while it leaps."</li>
+  </ol>
+}
