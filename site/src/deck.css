@@ -1,6 +1,6 @@
 .glass { border-radius: 0.9rem; background: rgb(8 36 54 / 0.84); color: #fffbea }
 
-.corner, .helm { position: absolute; -webkit-user-select: none; user-select: none }
+.tally, .corner, .helm { position: absolute; -webkit-user-select: none; user-select: none }
 .corner { top: 0.75rem; right: 0.75rem; display: flex; gap: 0.4rem }
 .corner button { display: grid; place-content: center; width: 2.75rem; height: 2.75rem }
 
@@ -40,3 +40,30 @@
   font-size: clamp(0.68rem, 2.8vw, 0.8rem);
   font-variant-numeric: tabular-nums;
 }
+
+.tally { top: 0.75rem; left: 0.75rem; display: flex; gap: 1.2rem; padding: 0.55rem 1rem; pointer-events: none }
+.tally p { display: grid }
+.tally strong { font: 700 1.5rem/1.15 var(--font-heading); font-variant-numeric: tabular-nums }
+.tally small { color: #bcd6df }
+.tally .late strong { color: #ffa483 }
+
+.advice { padding: 0.45rem 1rem; font: 1.15rem/1.25 var(--font-heading); text-align: center }
+.tone-good { background: var(--gold); color: var(--ink) }
+.tone-urgent { background: var(--rust) }
+
+.gauge, .silk { position: relative; font-size: clamp(0.7rem, 3vw, 0.85rem); line-height: 1.9rem; text-align: center }
+.gauge { display: grid; grid-template-columns: repeat(3, 1fr); gap: 2px }
+.gauge span, .silk { border-radius: 0.3rem; background: rgb(255 255 255 / 0.12) }
+.gauge [aria-current="true"] { background: #d5e6ea; color: var(--ink) }
+.gauge .best[aria-current="true"] { background: var(--gold) }
+
+.gauge i {
+  position: absolute;
+  top: -0.35rem;
+  translate: -50%;
+  border: 0.45rem solid transparent;
+  border-top: 0.7rem solid #ff6b4a;
+}
+
+.silk i { position: absolute; inset: 0 auto 0 0; border-radius: inherit; background: #17808a }
+.silk span { position: relative }

@@ -1,19 +1,27 @@
 // What's laid over the sea during a trip.
 import icons { Icon }
+import ./words
+import ./advice
 import ./controls
 import ./game
 import ./rules/rig { Reel }
+import ./rules/trip
 
 pub view Deck() {
+  live hint = advice.for_trip(game.trip)
+
+  <Tally/>
   <div class="corner">
     <button class="plain glass" aria-label="Pause" on.click={game.pause()}>
       <Icon name={icons.pause}/>
     </button>
   </div>
   <div class="helm">
+    <p class="advice glass tone-{@hint.tone.name}" role="status">{@hint.text}</p>
     <div class="reel glass">
       <ReelButton reel={:haul_in} label="Haul in" shortcut="Z"/>
       <div class="dial">
+        if game.trip.fight is some(fight) { <Silk left={fight.silk}/> } else { <Gauge/> }
         <p class="lengths">
           <span id="line-out">"{game.trip.rig.line_out.to_fixed(0)} m of line"</span>
           <span id="lure-distance">"lure {game.trip.lure_distance().floor()} m off"</span>
@@ -21,6 +29,40 @@ pub view Deck() {
       </div>
       <ReelButton reel={:let_out} label="Let out" shortcut="X"/>
     </div>
+  </div>
+}
+
+view Tally() {
+  live caught = game.trip.shoal.landings.size
+  live time_left = (trip.daylight - game.trip.time).round_up(1s)
+
+  <div class="tally glass">
+    <p id="catch">
+      <strong>{words.kilograms(game.trip.shoal.grams_landed())}</strong>
+      <small>"{@caught} of {game.trip.shoal.fish.size} fish"</small>
+    </p>
+    <p id="daylight" class.late={@time_left <= 30s}>
+      <strong>{words.clock(@time_left)}</strong>
+      <small>"to sunset"</small>
+    </p>
+  </div>
+}
+
+view Gauge() {
+  live gait = game.trip.rig.lure.gait
+
+  <div class="gauge">
+    <span aria-current={@gait == :sinking}>"Sinking"</span>
+    <span aria-current={@gait == :skipping} class="best">"Skipping"</span>
+    <span aria-current={@gait == :flying}>"Flying"</span>
+    <i style.left="{advice.needle(game.trip) * 100.0 / 3.0}%"></i>
+  </div>
+}
+
+view Silk(left: F64) {
+  <div class="silk">
+    <i style.width="{left * 100.0}%"></i>
+    <span>"Silk {(left * 100.0).ceil()}%"</span>
   </div>
 }
 

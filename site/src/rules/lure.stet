@@ -22,7 +22,7 @@ pub data Skip { place: Vector, time: Duration }
 
 pub type Lure {
   pub readonly body: Body,
-  pub readonly gait: Gait = :flying,
+  pub readonly gait: Gait = :sinking,
   pub readonly skips: List<Skip> = [],
 }
   // Sinking or flying breaks the spell, and the count starts again.
