@@ -1,5 +1,6 @@
 import test_tabs { BrowserTab, css, wait }
-import ./helpers { number_in, push_off }
+import ./words
+import ./helpers { center_of, number_in, push_off }
 
 with test_tabs
 
@@ -50,4 +51,33 @@ test "a pause stops the trip, and forgets the keys that were held" {
   expect not tab.is_visible("Keep fishing") and paid_out(tab) == 0.0
   tab.key_down("z")
   expect paid_out(tab) == -11.0
+}
+
+// Which way the canoe is going after three seconds.
+fn course(tab: BrowserTab) -> Text {
+  wait(2.4s)
+  before = center_of(tab, "#you")
+  wait(600ms)
+  way = center_of(tab, "#you") - before
+  if way.length() < 0.8 { "adrift" } else { words.compass(way) }
+}
+
+test "the keys paddle the way that they point" {
+  (key, way) = each(("up", "north"), ("a", "west"), ("right", "east"), ("s", "south"))
+  tab = push_off()
+  tab.key_down(key)
+  expect course(tab) == way
+  tab.key_up(key)
+  expect course(tab) == "adrift"
+}
+
+test "one finger paddles while another works the reel" {
+  tab = push_off()
+  tab.finger_down(css("#sea"), 110.0, 150.0)
+  tab.finger_down("Let out", 10.0, 10.0, finger: 2)
+  expect paid_out(tab) == 11.0
+  tab.finger_up(finger: 2)
+  expect course(tab) == "north" and paid_out(tab) == 0.0
+  tab.cancel_touch()
+  expect course(tab) == "adrift"
 }

@@ -4,6 +4,7 @@ import ./words
 import ./advice
 import ./controls
 import ./game
+import ./minimap { Minimap }
 import ./rules/rig { Reel }
 import ./rules/trip
 
@@ -11,6 +12,7 @@ pub view Deck() {
   live hint = advice.for_trip(game.trip)
 
   <Tally/>
+  <Minimap/>
   <div class="corner">
     <button class="plain glass" aria-label="Pause" on.click={game.pause()}>
       <Icon name={icons.pause}/>

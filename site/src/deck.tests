@@ -9,6 +9,7 @@ test "a trip starts with no catch, and counts down from six minutes" {
   tab = push_off()
   expect text_of(tab, "#catch") == "0.0 kg 0 of 9 fish"
   expect text_of(tab, "#daylight") == "6:00 to sunset"
+  expect text_of(tab, ".minimap text") == "2 2 2 2 1"
   wait(10.6s)
   expect text_of(tab, "#daylight") == "5:50 to sunset"
 }
@@ -30,4 +31,13 @@ test "no daylight is lost while the tab is hidden" {
   tab.show()
   wait(400ms)
   expect text_of(tab, "#daylight") == "6:00 to sunset"
+}
+
+test "paddling into a pool empties it on the map" {
+  tab = helpers.open_game()
+  tab.click("Squall Passage")
+  tab.click("Push off")
+  expect text_of(tab, ".minimap text") == "2 1 1 1 2"
+  helpers.scare_the_doorstep(tab)
+  expect text_of(tab, ".minimap text") == "1 1 1 2"
 }

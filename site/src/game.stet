@@ -14,16 +14,18 @@ const tick_ms = F64(tick.length.ms())
 pub type Phase = ashore | fishing | paused | home
 
 pub var phase = Phase.ashore
+pub var waters = reefs.all[0]
 pub var trip = Trip(reefs.all[0], 1)
 
-pub fn go_ashore(waters: Reef) {
-  @trip = Trip(waters, 1)
+pub fn go_ashore(chosen: Reef) {
+  @waters = chosen
+  @trip = Trip(chosen, 1)
   @phase = :ashore
 }
 
 pub fn set_out() {
   controls.release_all()
-  @trip = Trip(@trip.reef, Random.below(1_000_000))
+  @trip = Trip(@waters, Random.below(1_000_000))
   @phase = :fishing
 }
 
@@ -63,7 +65,7 @@ fn play(ticks: Int) {
 
 fn demonstrate(ticks: Int) {
   for _ in 0..ticks { @trip.advance(pilot.steer(@trip)) }
-  if @trip.ending is not none { @trip = Trip(@trip.reef, 1) }
+  if @trip.ending is not none { @trip = Trip(@waters, 1) }
 }
 
 // A key that's let go in another window is never reported, and the player isn't watching anyway.

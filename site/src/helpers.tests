@@ -1,4 +1,5 @@
-import test_tabs { BrowserTab, css, open_blank_tab }
+import test_tabs { BrowserTab, becomes_true, css, open_blank_tab, wait }
+import ./rules/vector { Vector }
 
 // A small window and few frames make a long trip quick to test.
 pub fn open_game() -> BrowserTab {
@@ -20,4 +21,20 @@ pub fn text_of(tab: BrowserTab, selector: Str) -> Text { tab.texts(css(selector)
 // The first number in an element's text.
 pub fn number_in(tab: BrowserTab, selector: Str) -> F64 {
   text_of(tab, selector).words().list().filter_map(word => word.to_float())[0]
+}
+
+// Where a circle is on a map.
+pub fn center_of(tab: BrowserTab, selector: Str) -> Vector {
+  x = tab.attribute(css(selector), "cx")?.to_float() else panic("no cx")
+  y = tab.attribute(css(selector), "cy")?.to_float() else panic("no cy")
+  Vector { x, y }
+}
+
+// Paddles from the start of Squall Passage straight at its first pool.
+pub fn scare_the_doorstep(tab: BrowserTab) {
+  tab.key_down("right")
+  wait(5s)
+  tab.key_down("down")
+  fled = "Your ripples reached The Doorstep. Its fish have fled."
+  expect becomes_true(10s, () => text_of(tab, ".advice") == fled)
 }

@@ -10,9 +10,9 @@ pub view Sea() {
   // Each reef gets a new canvas, and so a new seabed.
   <canvas
     id="sea"
-    key={game.trip.reef.name}
+    key={game.waters.name}
     role="img"
-    aria-label="The canoe, its kite and the lure, on {game.trip.reef.name}"
+    aria-label="The canoe, its kite and the lure, on {game.waters.name}"
     on.pointerdown={controls.press_water(event)}
     on.pointermove={controls.drag_water(event)}
     on.pointerup={controls.release_water(event)}
@@ -24,7 +24,7 @@ pub view Sea() {
 
 fn keep_painted(canvas: HTMLCanvasElement) {
   pen = canvas.get_context("2d") else return
-  scenery = scene.Scenery(pen, game.trip.reef)
+  scenery = scene.Scenery(pen, game.waters)
   var painted: (Camera, Duration)? = none
   loop {
     _ = await Window.next_frame()

@@ -1,5 +1,6 @@
 // The first screen, where the player learns the game and picks a reef.
 import ./game
+import ./map { ReefMap }
 import ./rules/reefs
 
 pub view Shore() {
@@ -12,14 +13,15 @@ pub view Shore() {
         <button
           class="plain"
           aria-label={waters.name}
-          aria-pressed={waters.name == game.trip.reef.name}
+          aria-pressed={waters.name == game.waters.name}
           on.click={game.go_ashore(waters)}
         >
+          <ReefMap waters={waters} label="Map of {waters.name}"></ReefMap>
           <strong>{waters.name}</strong>
         </button>
       }
     </div>
-    <p class="about-reef">{game.trip.reef.description}</p>
+    <p class="about-reef">{game.waters.description}</p>
     <button class="primary" on.click={game.set_out()}>"Push off"</button>
   </section>
 }

@@ -1,0 +1,21 @@
+// The small map on deck, which shows where the canoe is and how many fish each pool has left.
+import ./game
+import ./map { ReefMap }
+
+pub view Minimap() {
+  live now = game.trip.track[game.trip.track.size - 1]
+  live fish_left = game.waters.pools.map(pool => game.trip.shoal.left_in(pool.water))
+
+  <div class="minimap">
+    <ReefMap waters={game.waters} label="Map of {game.waters.name}">
+      for i, pool in game.waters.pools key i {
+        if @fish_left[i] > 0 {
+          <circle class="stocked" cx={pool.water.center.x} cy={pool.water.center.y} r="14"/>
+          <text x={pool.water.center.x} y={pool.water.center.y + 7.0}>"{@fish_left[i]}"</text>
+        }
+      }
+      <polyline points={map.points([@now.canoe, @now.lure])}/>
+      <circle id="you" cx={@now.canoe.x} cy={@now.canoe.y} r="7"/>
+    </ReefMap>
+  </div>
+}
