@@ -3,6 +3,7 @@ import widgets/dialog
 import ./controls
 import ./deck { Deck }
 import ./game
+import ./homecoming { Homecoming }
 import ./sea { Sea }
 import ./shore { Instructions, Shore }
 
@@ -10,8 +11,9 @@ view Page() {
   <main class="light" on.keydown={press_key(event)} on.keyup={controls.release_key(event)}>
     <Sea/>
     match game.phase {
-      :ashore | :home => <Shore/>
+      :ashore => <Shore/>
       :fishing | :paused => <Deck/>
+      :home => <Homecoming outing={game.trip}/>
     }
     if game.phase == :paused { <Paused/> }
   </main>

@@ -38,3 +38,33 @@ pub fn scare_the_doorstep(tab: BrowserTab) {
   fled = "Your ripples reached The Doorstep. Its fish have fled."
   expect becomes_true(10s, () => text_of(tab, ".advice") == fled)
 }
+
+pub fn hold(tab: BrowserTab, key: Str, time: Duration) {
+  tab.key_down(key)
+  wait(time)
+  tab.key_up(key)
+}
+
+// Paddles up to Home Lagoon's first pool, and then only does as the page says. It returns the
+// weight that the page announced.
+pub fn land_a_keeltail(tab: BrowserTab) -> Text {
+  hold(tab, "up", 5.4s)
+  for _ in 0..250 {
+    said = text_of(tab, ".advice")
+    if said.strip_prefix("Keeltail landed: ")?.strip_suffix(".") is some(weight) { return weight }
+    if said.contains("Let out") {
+      hold(tab, "x", 400ms)
+    } else if said.contains("Haul in") {
+      hold(tab, "z", 400ms)
+    } else {
+      wait(400ms)
+    }
+  }
+
+  panic("following the advice didn't land a fish")
+}
+
+pub fn head_home(tab: BrowserTab) {
+  tab.click("Pause")
+  tab.click("Head home")
+}

@@ -1,0 +1,75 @@
+// The end of a trip: the catch, and the chart.
+import ./chart { Chart }
+import ./game
+import ./rules/shoal { Shoal }
+import ./rules/trip { Trip }
+import ./words
+
+pub view Homecoming(outing: Trip) {
+  <div class="homecoming">
+    <section class="paper">
+      <div class="account">
+        <hgroup>
+          // The focus isn't put on a button, since the player may still be pressing keys.
+          <h1 tabindex="-1" autofocus>{headline(outing)}</h1>
+          <p id="outline">"{outing.reef.name}, {words.clock(outing.time)} on the water"</p>
+        </hgroup>
+        <Catch stock={outing.shoal}/>
+        <p id="misses">{misses(outing)}</p>
+        <div class="row">
+          <button class="primary" on.click={game.set_out()}>"Fish again"</button>
+          <button on.click={game.go_ashore(game.waters)}>"Choose a reef"</button>
+        </div>
+      </div>
+      <Chart outing={outing}/>
+    </section>
+  </div>
+}
+
+fn headline(outing: Trip) -> Str {
+  if outing.shoal.landings.size == outing.shoal.fish.size { return "Every last fish" }
+  match outing.ending {
+    some(:sunset) => "The sun has set"
+    some(:fished_out) => "The pools are empty"
+    else => "Home early"
+  }
+}
+
+fn misses(outing: Trip) -> Text {
+  escapes = outing.events.count(event => event.what is :escape(_))
+  scares = outing.events.count(event => event.what is :scare(_))
+  "{scares.with_noun("pool", "pools")} scared, {escapes} fish torn free"
+}
+
+view Catch(stock: Shoal) {
+  <p id="total">
+    <strong>{words.kilograms(stock.grams_landed())}</strong>
+    " {stock.landings.size} of {stock.fish.size} fish"
+  </p>
+  if stock.landings.is_empty() {
+    <p>
+      "No fish today. Rest about 35 m upwind of a pool, and let out line until the lure skips in it."
+    </p>
+  }
+  <ol id="landed">
+    for i, landing in stock.landings key landing.fish {
+      one = stock.fish[landing.fish]
+      <li>
+        <b>"{i + 1}"</b>
+        <span>{one.species.title}</span>
+        <Needlefish grams={one.grams}/>
+        <span>{words.kilograms(one.grams)}</span>
+      </li>
+    }
+  </ol>
+}
+
+// A fish's length goes by the cube root of its weight.
+view Needlefish(grams: Int) {
+  <svg viewBox="0 0 100 16" aria-hidden="true" style.width="{F64(grams).cbrt() * 5.6}%">
+    <path fill="#2c7f8a" d="M86,8 L99,1 L95,8 L100,15 Z M68,6 L74,1 L84,7 Z M68,10 L73,15 L83,9 Z"/>
+    <path fill="#b4d2d6" d="M0,8 L20,6.5 Q50,0 90,8 Q50,16 20,9.5 Z"/>
+    <path fill="#2c7f8a" d="M0,8 L20,6.5 Q50,0 90,8 Q50,6.5 0,8 Z"/>
+    <circle cx="24" cy="8" r="1.2" fill="#15323f"/>
+  </svg>
+}

@@ -1,0 +1,88 @@
+import test_tabs { BrowserTab, css, wait }
+import ./helpers { center_of, head_home, hold, open_game, push_off, text_of }
+import ./rules/vector { Vector }
+
+with test_tabs
+
+// The points of a path, as they're drawn on the chart.
+fn drawn_path(tab: BrowserTab, name: Str) -> List<Vector> {
+  points = tab.attribute(css(".path.of-{name}"), "points") else panic("no path")
+  points.words().list().map(pair => {
+    numbers = pair.split(',').list().filter_map(number => number.to_float())
+    Vector { x: numbers[0], y: numbers[1] }
+  })
+}
+
+test "a player who follows the advice lands a fish, and finds it in the catch and on the chart" {
+  set_time_limit(120s)
+  tab = push_off()
+  weight = helpers.land_a_keeltail(tab)
+  hold(tab, "z", 2s)
+  expect text_of(tab, "#catch") == "{weight} 1 of 9 fish"
+  expect text_of(tab, ".minimap text") == "1 2 2 2 1"
+
+  head_home(tab)
+  expect text_of(tab, "#total") == "{weight} 1 of 9 fish"
+  expect tab.texts(css("#landed li")) == ["1 Keeltail {weight}"]
+  expect center_of(tab, ".strike circle").distance_to(Vector { x: -54.0, y: 16.0 }) <= 9.0
+
+  tab.click("Fish again")
+  expect text_of(tab, "#catch") == "0.0 kg 0 of 9 fish"
+}
+
+test "the chart has each of the three paths, from where it began to where it ended" {
+  tab = push_off()
+  hold(tab, "up", 6s)
+  wait(4.4s)
+  last_seen = center_of(tab, "#you")
+  head_home(tab)
+  expect text_of(tab, "h1") == "Home early"
+  expect text_of(tab, "#outline") == "Home Lagoon, 0:10 on the water"
+
+  (canoe, kite, lure) = (drawn_path(tab, "canoe"), drawn_path(tab, "kite"), drawn_path(tab, "lure"))
+  expect canoe[0] == Vector { x: -92.0, y: 44.0 }
+    and canoe[canoe.size - 1].distance_to(last_seen) < 0.2
+  expect kite[0] == Vector { x: -75.1, y: 45.7 } and lure[0] == kite[0]
+
+  // Five seconds in, the canoe has gone farthest north, and the lure least.
+  expect canoe[20].y < kite[20].y < lure[20].y
+  tab.type("Retrace the trip", "20")
+  expect text_of(tab, "#moment") == "Retrace the trip: 0:05"
+
+  for i, (name, path) in [("canoe", canoe), ("kite", kite), ("lure", lure)] {
+    expect center_of(tab, ".now.of-{name}").distance_to(path[20]) < 0.1
+    var length = 0.0
+    for at in 1..path.size { length += path[at].distance_to(path[at - 1]) }
+    expect helpers.number_in(tab, "#distances li:nth-child({i + 1})").is_near(length, 1.0)
+  }
+}
+
+test "a scared pool is counted, and marked on the chart" {
+  tab = open_game()
+  tab.click("Squall Passage")
+  tab.click("Push off")
+  helpers.scare_the_doorstep(tab)
+  head_home(tab)
+  expect text_of(tab, "#misses") == "1 pool scared, 0 fish torn free"
+  expect tab.attribute(css(".scared"), "x") == "-45"
+}
+
+test "a trip that's given up at once has an empty catch, and fits a phone" {
+  tab = push_off()
+  head_home(tab)
+  expect text_of(tab, "#total") == "0.0 kg 0 of 9 fish"
+  expect text_of(tab, "#distances li") == "Canoe 0 m Kite 0 m Lure 0 m"
+  expect not tab.overflows_horizontally(css(".homecoming"))
+  tab.click("Choose a reef")
+  expect tab.is_visible("Push off")
+}
+
+test "the trip ends by itself at sunset" {
+  set_time_limit(5m)
+  tab = push_off()
+  tab.resize(120, 120)
+  tab.set_frame_rate(4)
+  wait(361s)
+  expect text_of(tab, "h1") == "The sun has set"
+  expect text_of(tab, "#gaits li") == "Sinking 6:00 Skipping 0:00 Flying 0:00 Fish on 0:00"
+}
