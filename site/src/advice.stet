@@ -67,7 +67,11 @@ fn for_search(pool: Pool, outing: Trip) -> Text {
   now = outing.fix()
   way = words.compass(pool.water.center - now.lure)
   if pool.water.gap_to(now.canoe) > 45.0 { return "The nearest fish are {way}, in {pool.name}." }
+
+  // Just after a landing, the lure may skip or fly right beside the canoe, where it's no use.
+  if outing.rig.line_out < 26.0 { return "Let out line, to carry the lure far from the canoe." }
   match now.gait {
+    :sinking if outing.rig.line_out > 50.0 => "The kite is too low. Rest, or paddle into the wind."
     :skipping => "Skipping nicely. Lead the lure {way}, into {pool.name}."
     :flying => "The lure is flying. Haul in a little, or drift downwind."
     :sinking | :taken => "The lure is sinking. Let out line to raise the kite."

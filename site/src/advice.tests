@@ -46,3 +46,19 @@ test "the needle is always in the part of the gauge that names the lure's gait" 
       or ["sinking", "skipping", "flying"][needle(outing).to_int_clamped()] == gait.name
   }
 }
+
+test "with the line hauled right in, the advice is to let it out, whatever the lure is doing" {
+  var outing = Trip(reefs.all[0], 1)
+  while outing.time < 20s {
+    outing.advance(Input { reel: :haul_in })
+    expect outing.time < 2s or for_trip(outing).text.starts_with("Let out line")
+  }
+}
+
+test "a player who has let out all the line isn't told to let out more" {
+  var outing = Trip(reefs.all[2], 1)
+  while outing.time < 12s {
+    outing.advance(Input { paddle: Vector { x: 1.0 }, reel: :let_out })
+    expect outing.rig.line_out < 70.0 or not for_trip(outing).text.contains("Let out")
+  }
+}

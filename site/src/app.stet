@@ -4,6 +4,8 @@ import ./controls
 import ./deck { Deck }
 import ./game
 import ./homecoming { Homecoming }
+import ./rules/lure
+import ./rules/species { Species }
 import ./sea { Sea }
 import ./shore { Instructions, Shore }
 
@@ -34,9 +36,22 @@ view Paused() {
   <dialog.Dialog aria-label="Paused" class="paper" on.close={game.resume()}>
     <h2>"Paused"</h2>
     <Instructions/>
+    <FieldGuide/>
     <div class="row">
       <button class="primary" autofocus on.click={game.resume()}>"Keep fishing"</button>
       <button on.click={game.head_home()}>"Head home"</button>
     </div>
   </dialog.Dialog>
+}
+
+view FieldGuide() {
+  <div class="field-guide">
+    for kind in Species.all {
+      <p>
+        <strong>{kind.title}</strong>
+        " strike after {kind.skips_wanted} skips in {lure.memory.seconds()} seconds, {kind.wariness} m or more from the canoe."
+      </p>
+    }
+    <p>"A shorter line makes quicker skips. Drifting downwind lets you use a longer one."</p>
+  </div>
 }

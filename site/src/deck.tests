@@ -41,3 +41,10 @@ test "paddling into a pool empties it on the map" {
   helpers.scare_the_doorstep(tab)
   expect text_of(tab, ".minimap text") == "1 1 1 2"
 }
+
+test "the pause has a guide to what each fish wants" {
+  tab = push_off()
+  tab.click("Pause")
+  expect text_of(tab, ".field-guide p:nth-child(3)")
+    == "Houndfish strike after 8 skips in 8 seconds, 34 m or more from the canoe."
+}
