@@ -67,3 +67,12 @@
 
 .silk i { position: absolute; inset: 0 auto 0 0; border-radius: inherit; background: #17808a }
 .silk span { position: relative }
+
+/* On a phone that's held sideways, the advice moves to the top, so that the pool stays in sight. */
+@media (max-height: 500px) and (min-width: 600px) {
+  .helm { top: 0.75rem; bottom: 0.3rem; align-content: space-between }
+  .advice { max-width: calc(100% - 25rem); font-size: 0.95rem }
+  .reel { padding: 0.3rem }
+  .reel button { min-height: 3.2rem }
+  .dial { gap: 0.1rem }
+}

@@ -5,6 +5,7 @@ import ./rules/vector { Vector }
 // `children` are drawn on top, in the world's meters.
 pub view ReefMap(waters: Reef, label: Str, children: view()) {
   live channels = discs_path(waters.channels())
+  live islands = discs_path(waters.islands.flat_map(island => island.ragged()))
 
   <svg
     viewBox="{-half_width} {-half_height} {half_width * 2.0} {half_height * 2.0}"
@@ -15,8 +16,8 @@ pub view ReefMap(waters: Reef, label: Str, children: view()) {
     <polygon class="coral" points={points(waters.outline())}/>
     <path class="banks" d={@channels}/>
     <path class="channels" d={@channels}/>
-    <path class="beaches" d={discs_path(waters.islands)}/>
-    <path class="islands" d={discs_path(waters.islands)}/>
+    <path class="beaches" d={@islands}/>
+    <path class="islands" d={@islands}/>
     <path class="pools" d={discs_path(waters.pools.map(pool => pool.water))}/>
     children()
   </svg>

@@ -14,7 +14,7 @@
 h1 { font-size: 2.9rem; line-height: 0.98; letter-spacing: -0.02em }
 h1 em { display: block; color: var(--rust); font-weight: 400 }
 .lede { font: italic 1.08rem var(--font-heading) }
-.primary { min-height: 2.9rem; font-size: 1.05rem }
+.primary { position: sticky; bottom: 0; min-height: 2.9rem; font-size: 1.05rem }
 .about-reef { margin-top: -0.3rem; font: italic 1rem var(--font-heading); text-align: center }
 
 .reefs { display: grid; grid-template-columns: repeat(3, 1fr); gap: 0.4rem }
@@ -32,7 +32,11 @@ h1 em { display: block; color: var(--rust); font-weight: 400 }
 .reefs button[aria-pressed="true"] { border-color: var(--rust); background: #fffaf0 }
 
 @media (max-width: 700px) {
-  .shore { inset: auto 0.5rem 0.5rem; translate: none; gap: 0.6rem; width: auto; padding: 1rem }
+  .shore { inset: auto 0.5rem 0.5rem; translate: none; width: auto }
+}
+
+@media (max-width: 700px), (max-height: 620px) {
+  .shore { gap: 0.6rem; padding: 1rem }
   h1 { font-size: 1.9rem }
   h1 em { display: inline }
 }

@@ -13,9 +13,9 @@ pub data Camera { center: Vector, scale: F64, width: F64, height: F64 }
 pub fn Camera.new(outing: Trip, width: F64, height: F64) -> Camera {
   now = outing.fix()
   reach = (now.kite - now.canoe).level()
-  center = now.canoe + reach * 0.3 + polar(outing.wind.angle, 8.0) - Vector { y: 4.0 }
-  across = max(62.0, reach.x.abs() * 1.4 + 14.0)
-  down = max(62.0, reach.y.abs() * 1.4 + 26.0)
+  center = now.canoe + reach * 0.3 + polar(outing.wind.angle, 10.0)
+  across = max(66.0, reach.x.abs() * 1.4 + 14.0)
+  down = max(62.0, reach.y.abs() * 1.4 + 30.0)
   Camera { center, scale: min(width / across, height / down), width, height }
 }
 

@@ -76,7 +76,7 @@ fn paint_channels(pen: Pen, channels: [Disc]) {
 }
 
 fn paint_pool(pen: Pen, water: Disc, edit rng: Rng) {
-  lobes = ragged(Disc { ..water, radius: water.radius * 1.3 }, edit rng)
+  lobes = Disc { ..water, radius: water.radius * 1.3 }.ragged()
   for coat in 0..5 {
     paint_discs(pen, lobes, F64(coat) * 0.6, "rgb(206 242 214 / 0.17)")
   }
@@ -90,14 +90,6 @@ fn paint_pool(pen: Pen, water: Disc, edit rng: Rng) {
     place = water.center + polar(rng.float() * tau, water.radius * (1.3 + rng.float() * 0.15))
     paint_coral(pen, place, 0.4 + rng.float() * 0.7, edit rng)
   }
-}
-
-// Some overlapping discs that roughly fill this one.
-fn ragged(whole: Disc, edit rng: Rng) -> List<Disc> {
-  List.filled_by(7, i => {
-    offset = polar(F64(i) * 0.9 + rng.float() * 0.5, whole.radius * (0.2 + 0.17 * rng.float()))
-    Disc { center: whole.center + offset, radius: whole.radius * 0.66 }
-  })
 }
 
 // Coral grows thickest along the banks, which shows the player where the canoe has to stop.
@@ -129,7 +121,7 @@ fn paint_coral(pen: Pen, place: Vector, size: F64, edit rng: Rng) {
 }
 
 fn paint_islands(pen: Pen, islands: [Disc], edit rng: Rng) {
-  shores = islands.flat_map(island => ragged(island, edit rng))
+  shores = islands.flat_map(island => island.ragged())
   for coat in 0..10 {
     paint_discs(pen, shores, F64(coat) * 0.5, "rgb(214 244 218 / 0.22)")
   }

@@ -20,6 +20,17 @@ pub fn Disc.nearest_to(self, place: Vector) -> Vector {
   @center + (place.level() - @center).at_most(@radius)
 }
 
+// Some overlapping discs that roughly fill this one, for a natural outline.
+pub fn Disc.ragged(self) -> List<Disc> {
+  List.filled_by(7, i => {
+    reach = 0.27 + 0.09 * (F64(i * i) + @center.x).sin()
+    Disc {
+      center: @center + polar(F64(i) * 0.9 + @center.y, @radius * reach),
+      radius: @radius * 0.66,
+    }
+  })
+}
+
 pub data Pool { name: Text, water: Disc, fish: List<Species> }
 
 pub data Reef {
@@ -53,6 +64,8 @@ pub fn Reef.rim(self, angle: F64) -> Vector {
 }
 
 pub fn Reef.outline(self) -> List<Vector> { List.filled_by(240, i => @rim(tau * F64(i) / 240.0)) }
+
+pub fn Reef.is_land(self, place: Vector) -> Bool { @islands.any(island => island.has(place)) }
 
 pub fn Reef.is_ocean(self, place: Vector) -> Bool {
   place.level().length() > @rim(place.angle()).length()

@@ -97,7 +97,11 @@ fn Trip.move(edit self, input: Input) {
   @rig.reel(input.reel)
   @canoe.advance(input.paddle, @rig.kite_line().pull(@canoe.hand(), @rig.kite), @reef)
   @rig.advance(@canoe.hand(), @wind, @time, fish_thrust: @fight?.thrust(away, @time))
-  if @rig.lure.skips.last()?.time == @time { @note_at_lure(:skip) }
+
+  // The lure bounces over an island too, but makes no splash there.
+  if @rig.lure.skips.last()?.time == @time and not @reef.is_land(@rig.lure.body.position) {
+    @note_at_lure(:skip)
+  }
 }
 
 fn Trip.scare_pools(edit self) {

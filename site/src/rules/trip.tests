@@ -78,3 +78,11 @@ test "the trip ends at sunset, with four fixes for each second" {
   trip.end(:went_home)
   expect trip.ending == :sunset and trip.time == 6m and trip.track.size == 1441
 }
+
+test "the lure splashes on water, and not on an island" {
+  var trip = upwind_of(2, 38.0)
+  is_over_land = each(false, true)
+  if is_over_land { trip.reef.islands = [reef.disc(26.0, 8.0, 20.0)] }
+  trip.run(4s)
+  expect trip.events.is_empty() == is_over_land
+}
