@@ -1,4 +1,5 @@
 // The state of the page, and the loop that moves it on.
+import ./bests
 import ./controls
 import ./rules/pilot
 import ./rules/reef { Reef }
@@ -16,6 +17,7 @@ pub type Phase = ashore | fishing | paused | home
 pub var phase = Phase.ashore
 pub var waters = reefs.all[0]
 pub var trip = Trip(reefs.all[0], 1)
+pub var is_best_yet = false
 
 pub fn go_ashore(chosen: Reef) {
   @waters = chosen
@@ -40,6 +42,11 @@ pub fn resume() {
 
 pub fn head_home() {
   @trip.end(:went_home)
+  come_home()
+}
+
+fn come_home() {
+  @is_best_yet = bests.offer(@waters.name, @trip.shoal.grams_landed())
   @phase = :home
 }
 
@@ -60,7 +67,7 @@ task run_trip {
 fn play(ticks: Int) {
   input = controls.input_for(@trip)
   for _ in 0..ticks { @trip.advance(input) }
-  if @trip.ending is not none { @phase = :home }
+  if @trip.ending is not none { come_home() }
 }
 
 fn demonstrate(ticks: Int) {

@@ -1,4 +1,5 @@
 // The end of a trip: the catch, and the chart.
+import ./bests
 import ./chart { Chart }
 import ./game
 import ./rules/shoal { Shoal }
@@ -6,6 +7,8 @@ import ./rules/trip { Trip }
 import ./words
 
 pub view Homecoming(outing: Trip) {
+  live best = bests.grams_at(outing.reef.name)
+
   <div class="homecoming">
     <section class="paper">
       <div class="account">
@@ -16,6 +19,11 @@ pub view Homecoming(outing: Trip) {
         </hgroup>
         <Catch stock={outing.shoal}/>
         <p id="misses">{misses(outing)}</p>
+        if game.is_best_yet {
+          <p id="best">"Your best catch here yet!"</p>
+        } else if @best > 0 {
+          <p id="best">"Your best here is {words.kilograms(@best)}."</p>
+        }
         <div class="row">
           <button class="primary" on.click={game.set_out()}>"Fish again"</button>
           <button on.click={game.go_ashore(game.waters)}>"Choose a reef"</button>

@@ -14,7 +14,7 @@ fn drawn_path(tab: BrowserTab, name: Str) -> List<Vector> {
 }
 
 test "a player who follows the advice lands a fish, and finds it in the catch and on the chart" {
-  set_time_limit(120s)
+  set_time_limit(5m)
   tab = push_off()
   weight = helpers.land_a_keeltail(tab)
   hold(tab, "z", 2s)

@@ -1,7 +1,9 @@
 // The first screen, where the player learns the game and picks a reef.
+import ./bests
 import ./game
 import ./map { ReefMap }
 import ./rules/reefs
+import ./words
 
 pub view Shore() {
   <section class="shore paper">
@@ -10,6 +12,7 @@ pub view Shore() {
     <Instructions/>
     <div class="reefs" role="group" aria-label="Reef">
       for waters in reefs.all key waters.name {
+        best = bests.grams_at(waters.name)
         <button
           class="plain"
           aria-label={waters.name}
@@ -18,6 +21,9 @@ pub view Shore() {
         >
           <ReefMap waters={waters} label="Map of {waters.name}"></ReefMap>
           <strong>{waters.name}</strong>
+          <small>
+            if best > 0 { "Best: {words.kilograms(best)}" } else { "No catch yet" }
+          </small>
         </button>
       }
     </div>
