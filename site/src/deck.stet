@@ -1,5 +1,6 @@
 // What's laid over the sea during a trip.
 import icons { Icon }
+import ./sound
 import ./words
 import ./advice
 import ./controls
@@ -14,6 +15,13 @@ pub view Deck() {
   <Tally/>
   <Minimap/>
   <div class="corner">
+    <button
+      class="plain glass"
+      aria-label={if sound.is_on { "Mute" } else { "Unmute" }}
+      on.click={sound.toggle()}
+    >
+      <Icon name={if sound.is_on { icons.volume_2 } else { icons.volume_x }}/>
+    </button>
     <button class="plain glass" aria-label="Pause" on.click={game.pause()}>
       <Icon name={icons.pause}/>
     </button>

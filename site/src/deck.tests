@@ -48,3 +48,12 @@ test "the pause has a guide to what each fish wants" {
   expect text_of(tab, ".field-guide p:nth-child(3)")
     == "Houndfish strike after 8 skips in 8 seconds, 34 m or more from the canoe."
 }
+
+test "the sound stays off after a reload" {
+  tab = push_off()
+  tab.click("Mute")
+  tab.reload()
+  tab.click("Push off")
+  tab.click("Unmute")
+  expect tab.is_visible("Mute")
+}

@@ -6,6 +6,8 @@ import ./rules/reef { Reef }
 import ./rules/reefs
 import ./rules/tick
 import ./rules/trip { Trip }
+import ./sound
+import ./tune
 
 // A slow frame counts for no more than this, so a stall can't wreck a trip.
 const longest_frame_ms = 250.0
@@ -26,6 +28,7 @@ pub fn go_ashore(chosen: Reef) {
 }
 
 pub fn set_out() {
+  sound.wake()
   controls.release_all()
   @trip = Trip(@waters, Random.below(1_000_000))
   @phase = :fishing
@@ -66,7 +69,9 @@ task run_trip {
 
 fn play(ticks: Int) {
   input = controls.input_for(@trip)
+  earlier = @trip.time
   for _ in 0..ticks { @trip.advance(input) }
+  for note in tune.notes_since(@trip, earlier) { sound.play(note) }
   if @trip.ending is not none { come_home() }
 }
 
