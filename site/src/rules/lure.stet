@@ -34,6 +34,10 @@ pub fn Lure.advance(edit self, pull: Vector, wind: Vector, now: Duration) {
   // Only recent skips are remembered.
   claim every skip in @skips { now - skip.time <= 8s }
 
+  // A lure that's under the water, or high above it, never counts as skipping.
+  claim if @body.position.z < -0.25 { @gait == :sinking }
+  claim if @body.position.z > 1.9 { @gait == :flying }
+
   if @gait == :taken { @gait = :sinking }
   if @body.position.z > 0.0 { @swing(pull, wind) } else { @wallow(pull) }
   @skips.retain(skip => now - skip.time <= memory)

@@ -89,6 +89,13 @@ pub fn Shoal.lose(edit self, which: Int, place: Vector) {
 // The fish of a pool that has been disturbed leave for good.
 pub fn Shoal.scare(edit self, pool: Disc) {
   claim every one in @fish { not (one.is_free() and one.home == pool) }
+  claim @fish.size == old @fish.size
+  claim every i, one in old @fish {
+    identical(
+      @fish[i],
+      if one.is_free() and one.home == pool { Fish { ..one, state: :gone } } else { one },
+    )
+  }
 
   for edit one in @fish {
     if one.is_free() and one.home == pool { one.state = :gone }

@@ -105,6 +105,11 @@ fn Trip.move(edit self, input: Input) {
 }
 
 fn Trip.scare_pools(edit self) {
+  // No fish is left to catch in water that the canoe is disturbing.
+  claim every pool in @reef.pools {
+    if @canoe.disturbs(pool.water) { @shoal.left_in(pool.water) == 0 }
+  }
+
   for i, pool in @reef.pools {
     if @canoe.disturbs(pool.water) and @shoal.left_in(pool.water) > 0 {
       @shoal.scare(pool.water)
