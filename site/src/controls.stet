@@ -49,6 +49,9 @@ fn toward_touch(outing: Trip) -> Vector {
 }
 
 pub fn press_key(event: KeyEvent) {
+  // A Mac doesn't report a key that's let go while Command is down.
+  if event.meta { @keys.clear() }
+
   key = event.key.lower_ascii()
   if control_for(key) is none or event.ctrl or event.meta or event.alt { return }
   event.prevent_default()

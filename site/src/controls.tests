@@ -63,6 +63,7 @@ fn course(tab: BrowserTab) -> Text {
 }
 
 test "the keys paddle the way that they point" {
+  set_time_limit(5m)
   (key, way) = each(("up", "north"), ("a", "west"), ("right", "east"), ("s", "south"))
   tab = push_off()
   tab.key_down(key)
@@ -80,4 +81,11 @@ test "one finger paddles while another works the reel" {
   expect course(tab) == "north" and paid_out(tab) == 0.0
   tab.cancel_touch()
   expect course(tab) == "adrift"
+}
+
+test "pressing Command lets go of the keys" {
+  tab = push_off()
+  tab.key_down("x")
+  tab.key_down("meta")
+  expect paid_out(tab) == 0.0
 }

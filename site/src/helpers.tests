@@ -45,13 +45,12 @@ pub fn hold(tab: BrowserTab, key: Str, time: Duration) {
   tab.key_up(key)
 }
 
-// Paddles up to Home Lagoon's first pool, and then only does as the page says. It returns the
-// weight that the page announced.
-pub fn land_a_keeltail(tab: BrowserTab) -> Text {
+// Paddles up to Home Lagoon's first pool, and then only does as the page says, until it says this.
+pub fn follow_advice_until(tab: BrowserTab, news: Str) {
   hold(tab, "up", 5.4s)
   for _ in 0..250 {
     said = text_of(tab, ".advice")
-    if said.strip_prefix("Keeltail landed: ")?.strip_suffix(".") is some(weight) { return weight }
+    if said.starts_with(news) { return }
     if said.contains("Let out") {
       hold(tab, "x", 400ms)
     } else if said.contains("Haul in") {
@@ -61,7 +60,13 @@ pub fn land_a_keeltail(tab: BrowserTab) -> Text {
     }
   }
 
-  panic("following the advice didn't land a fish")
+  panic("the page never said {news}")
+}
+
+// Returns the weight that the page announced.
+pub fn land_a_keeltail(tab: BrowserTab) -> Text {
+  follow_advice_until(tab, "Keeltail landed: ")
+  "{number_in(tab, ".advice")} kg"
 }
 
 pub fn head_home(tab: BrowserTab) {

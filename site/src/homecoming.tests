@@ -30,6 +30,19 @@ test "a player who follows the advice lands a fish, and finds it in the catch an
   expect text_of(tab, "#catch") == "0.0 kg 0 of 9 fish"
 }
 
+test "the silk wears through in 40 seconds, and a fish that tears free isn't in the catch" {
+  set_time_limit(5m)
+  tab = push_off()
+  helpers.follow_advice_until(tab, "Keeltail on!")
+  wait(20s)
+  expect text_of(tab, ".silk") == "Silk 50%"
+  wait(20.2s)
+  expect text_of(tab, ".advice") == "The silk tore, and the fish is gone."
+  head_home(tab)
+  expect text_of(tab, "#misses") == "0 pools scared, 1 fish torn free"
+  expect text_of(tab, "#total") == "0.0 kg 0 of 9 fish" and tab.count(css(".strike")) == 0
+}
+
 test "the chart has each of the three paths, from where it began to where it ended" {
   tab = push_off()
   hold(tab, "up", 6s)
