@@ -5,3 +5,11 @@ test "clicking about at random breaks nothing" with test_tabs {
   set_time_limit(5m)
   helpers.open_game().run_random_steps(40)
 }
+
+test "Push off is in sight without scrolling, whichever way a phone is held" with test_tabs {
+  (width, height) = each((390, 700), (844, 390))
+  tab = helpers.open_game()
+  tab.resize(width, height)
+  button = tab.bounding_box("Push off")
+  expect button.y + button.height < F64(height) - 16.0
+}

@@ -34,7 +34,7 @@ pub view Deck() {
         if game.trip.fight is some(fight) { <Silk left={fight.silk}/> } else { <Gauge/> }
         <p class="lengths">
           <span id="line-out">"{game.trip.rig.line_out.to_fixed(0)} m of line"</span>
-          <span id="lure-distance">"lure {game.trip.lure_distance().floor()} m off"</span>
+          <span id="lure-distance">"lure {game.trip.lure_distance().to_fixed(0)} m off"</span>
         </p>
       </div>
       <ReelButton reel={:let_out} label="Let out" shortcut="X"/>

@@ -10,6 +10,7 @@ test "a trip starts with no catch, and counts down from six minutes" {
   expect text_of(tab, "#catch") == "0.0 kg 0 of 9 fish"
   expect text_of(tab, "#daylight") == "6:00 to sunset"
   expect text_of(tab, ".minimap text") == "2 2 2 2 1"
+  expect text_of(tab, "#lure-distance") == "lure 17 m off"
   wait(10.6s)
   expect text_of(tab, "#daylight") == "5:50 to sunset"
 }

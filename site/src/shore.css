@@ -14,7 +14,7 @@
 h1 { font-size: 2.9rem; line-height: 0.98; letter-spacing: -0.02em }
 h1 em { display: block; color: var(--rust); font-weight: 400 }
 .lede { font: italic 1.08rem var(--font-heading) }
-.primary { position: sticky; bottom: 0; min-height: 2.9rem; font-size: 1.05rem }
+.primary { min-height: 2.9rem; font-size: 1.05rem }
 .about-reef { margin-top: -0.3rem; font: italic 1rem var(--font-heading); text-align: center }
 
 .reefs { display: grid; grid-template-columns: repeat(3, 1fr); gap: 0.4rem }
@@ -39,4 +39,8 @@ h1 em { display: block; color: var(--rust); font-weight: 400 }
   .shore { gap: 0.6rem; padding: 1rem }
   h1 { font-size: 1.9rem }
   h1 em { display: inline }
+}
+
+@media (max-height: 540px) {
+  .lede, .about-reef, .reefs :global(svg) { display: none }
 }

@@ -60,9 +60,9 @@ fn paint_afloat(pen: Pen, outing: Trip) {
 // The light turns gold in the west and violet in the east as the day runs out.
 fn paint_evening(pen: Pen, lens: Camera, time: Duration) {
   glow = pen.create_linear_gradient(0, 0, lens.width, lens.height * 0.4)
-  glow.add_color_stop(0, "#ffb347")
-  glow.add_color_stop(0.5, "#ff9a8a")
-  glow.add_color_stop(1, "#8a62c8")
+  glow.add_color_stop(0, "#ffab94")
+  glow.add_color_stop(0.5, "#ff9cbc")
+  glow.add_color_stop(1, "#9c74c0")
   pen.save()
   pen.global_composite_operation = :multiply
   pen.global_alpha = (time.float_seconds() / trip.daylight.float_seconds()).powi(4) * 0.75
