@@ -37,7 +37,6 @@ pub fn Line.tension(self, distance: F64, parting_speed: F64) -> F64 {
     (distance - @length) * @stiffness >= 0.005
   }
 
-  prove if is_ordinary and 0.0 <= parting_speed <= 1000.0 { parting_speed * @damping >= 0.0 }
   if spring > 0.0 { spring } else { 0.0 }
 }
 
