@@ -23,6 +23,7 @@ test "a player who follows the advice lands a fish, and finds it in the catch an
 
   head_home(tab)
   expect text_of(tab, "#total") == "{weight} 1 of 9 fish"
+  expect text_of(tab, "#misses") == "0 pools scared, 0 fish torn free"
   expect tab.texts(css("#landed li")) == ["1 Keeltail {weight}"]
   expect center_of(tab, ".strike circle").distance_to(Vector { x: -54.0, y: 16.0 }) <= 9.0
 

@@ -119,6 +119,10 @@ fn Trip.scare_pools(edit self) {
 }
 
 fn Trip.watch_for_strike(edit self) {
+  claim if old @fight is none and @fight is some(begun) {
+    (old @shoal).fish[begun.fish].will_strike(@rig.lure, @canoe.body.position)
+  }
+
   fish = @shoal.strike(@rig.lure, @canoe.body.position) else return
   @fight = Fight { fish, species: @shoal.fish[fish].species, since: @time }
   @note_at_lure(:strike(fish))

@@ -86,3 +86,13 @@ test "the lure splashes on water, and not on an island" {
   trip.run(4s)
   expect trip.events.is_empty() == is_over_land
 }
+
+test "a houndfish follows the best of lures, and won't strike with the canoe too near" {
+  var trip = upwind_of(2, 35.0, meters: 32.0)
+  trip.reef.pools[2].fish = [:houndfish]
+  trip.shoal = Shoal(trip.reef, 1)
+  trip.run(25s)
+  houndfish = trip.shoal.fish[4]
+  expect houndfish.state == :chasing and houndfish.skips_seen(trip.rig.lure) >= 8
+  expect trip.story().is_empty()
+}
