@@ -23,7 +23,7 @@ test "a first fish is talked through from start to finish" {
     "Keeltail on! Haul in.",
     "It's leaping. Let go!",
   ]
-  said = heard(0, 29s, pilot.steer)
+  said = heard(0, 27s, pilot.steer)
   expect said.filter(text => lesson.has(text)) == lesson
   expect said[said.size - 1].starts_with("Keeltail landed: 0.")
 }

@@ -1,5 +1,6 @@
 // An old hand who fishes by himself, with only the controls that a player has. He plays behind the
 // first screen, and the tests use him to show that every reef can be fished.
+import ./fight { Fight }
 import ./reef { Disc }
 import ./rig { Reel }
 import ./trip { Input, Trip }
@@ -7,13 +8,20 @@ import ./vector { Vector, polar }
 
 const casting_distance = 35.0
 
-pub fn steer(trip: Trip) -> Input {
-  if trip.fight is some(fight) {
-    return Input { reel: if fight.leap(trip.time) is none { :haul_in } else { :hold } }
-  }
+// He's no quicker than a person, and goes on hauling for this long after a fish leaps.
+const reaction_time = 250ms
 
-  pool = trip.reef.pools.first_where(it => trip.shoal.left_in(it.water) > 0) else return Input {}
-  Input { paddle: paddle_for(trip, pool.water), reel: trim(trip) }
+// With a fish on, he's already paddling for the next one. In a poor wind there's no time to spare.
+pub fn steer(trip: Trip) -> Input {
+  pool = trip.reef.pools.first_where(it => trip.shoal.left_in(it.water) > 0)?.water
+  paddle = pool.map(water => paddle_for(trip, water)) else Vector {}
+  if trip.fight is some(fight) { return Input { paddle, reel: play(fight, trip.time) } }
+  if pool is none { Input {} } else { Input { paddle, reel: trim(trip) } }
+}
+
+fn play(fight: Fight, now: Duration) -> Reel {
+  has_seen_leap = fight.leap(now) is not none and fight.leap(now - reaction_time) is not none
+  if has_seen_leap { :hold } else { :haul_in }
 }
 
 // Follows the main channel to the place from which the lure will reach the pool.
