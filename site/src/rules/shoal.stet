@@ -19,6 +19,23 @@ pub type Shoal { pub readonly fish: List<Fish>, pub readonly landings: List<Land
   claim every landing in @landings {
     0 <= landing.fish < @fish.size and @fish[landing.fish].state == :landed
   }
+  // Whatever is done to a shoal, no fish comes or goes, and none gets a second chance.
+  claim every method {
+    @fish.size == old @fish.size and every i, was in old @fish { may_become(was, @fish[i]) }
+  }
+  // Only a landing changes the catch.
+  claim every method except [land] { @landings == old @landings }
+
+// A fish's story runs one way: from free, to hooked, to landed or gone.
+pub spec fn may_become(was: Fish, now: Fish) -> Bool {
+  is_same_fish =
+    now.species == was.species and now.grams == was.grams and identical(now.home, was.home)
+  is_same_fish and match was.state {
+    :cruising | :chasing => now.state != :landed
+    :hooked => now.state is :hooked | :landed | :gone
+    :landed | :gone => now.state == was.state
+  }
+}
 
 pub fn Shoal.new(waters: Reef, seed: Int) -> Shoal {
   var rng = random.new(seed), stock = List<Fish>()
@@ -43,6 +60,10 @@ pub fn Shoal.left_in(self, pool: Disc) -> Int {
 }
 
 pub fn Shoal.swim(edit self, bait: Lure, canoe: Vector, now: Duration) {
+  claim every i, was in old @fish {
+    if was.is_free() { @fish[i].is_free() } else { @fish[i].state == was.state }
+  }
+
   for edit one in @fish { one.swim(bait, canoe, now) }
 }
 
@@ -74,6 +95,8 @@ pub fn Shoal.land(edit self, which: Int, time: Duration) {
     identical(self, old self)
   }
 
+  claim every i, was in old @fish { i == which or @fish[i].state == was.state }
+
   if @fish[which].state != :hooked { return }
   @fish[which].state = :landed
   @landings.push(Landing { fish: which, time })
@@ -81,6 +104,11 @@ pub fn Shoal.land(edit self, which: Int, time: Duration) {
 
 // A fish that has torn free at `place` doesn't come back.
 pub fn Shoal.lose(edit self, which: Int, place: Vector) {
+  require 0 <= which < @fish.size
+  claim every i, was in old @fish {
+    @fish[i].state == if i == which and was.state == :hooked { :gone } else { was.state }
+  }
+
   if @fish[which].state != :hooked { return }
   @fish[which].state = :gone
   @fish[which].body.position = place

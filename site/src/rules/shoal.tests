@@ -28,6 +28,21 @@ test "a fish that was never hooked, or has torn free, can't be landed" {
   expect shoal.landings.is_empty() and shoal.grams_landed() == 0
 }
 
+test "a fish that has torn free in its own pool swims off, and never strikes again" {
+  var shoal = with_first_hooked()
+  (pool, place) = (lagoon.pools[0].water, shoal.fish[0].body.position)
+  shoal.lose(0, place)
+  expect shoal.left_in(pool) == 1
+
+  bait = skipped(8, place)
+  for _ in 0..1000 {
+    shoal.swim(bait, far_off, 5s)
+    expect shoal.strike(bait, far_off) != 0
+  }
+
+  expect pool.gap_to(shoal.fish[0].body.position) > 50.0
+}
+
 test "a scare empties one pool, but leaves a hooked fish on the line" {
   var shoal = with_first_hooked()
   shoal.scare(lagoon.pools[0].water)
