@@ -27,6 +27,18 @@ pub fn Fight.thrust(self, away: Vector, now: Duration) -> Vector {
 }
 
 pub fn Fight.advance(edit self, is_hauling: Bool, now: Duration) {
+  // The silk wears at a rate that would use it up in 40 seconds. Hauling past the first three
+  // tenths of a leap wears it at least ten times as fast, and nothing else does.
+  spec is_hauled_leaping = is_hauling and (old @leap(now)) is some(part) and part > 0.3
+  spec silk = old @silk
+  claim if 0.0 <= silk <= 1.0 and not is_hauled_leaping {
+    (silk - @silk - tick.seconds / 40.0).abs() <= 1e-12
+  }
+
+  claim if 0.0 <= silk <= 1.0 and is_hauled_leaping { silk - @silk >= tick.seconds / 4.0 }
+  claim @fish == old @fish and @species == old @species and @since == old @since
+
   is_tearing = is_hauling and @leap(now) is some(share) and share > forgiven_share
+  prove 0.25 <= @species.tearing <= 1.0
   @silk -= (wear + (if is_tearing { @species.tearing } else { 0.0 })) * tick.seconds
 }
