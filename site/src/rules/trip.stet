@@ -4,7 +4,7 @@ import ./fight { Fight }
 import ./lure { Gait }
 import ./reef { Reef }
 import ./rig { Reel, Rig }
-import ./shoal { Shoal }
+import ./shoal { Landing, Shoal }
 import ./tick
 import ./vector { Vector }
 import ./wind { Wind }
@@ -42,6 +42,11 @@ pub type Trip {
   pub readonly track: List<Fix> = [],
   pub readonly events: List<Event> = [],
 }
+  // The fight is with the one fish that's hooked, and no fish is hooked without a fight.
+  claim if @fight is some(fight) {
+    0 <= fight.fish < @shoal.fish.size and fight.species == @shoal.fish[fight.fish].species
+  }
+  claim every i, one in @shoal.fish { (one.state == :hooked) == (@fight?.fish == i) }
 
 // The seed sets the gusts and the weights of the fish.
 pub fn Trip.new(reef: Reef, seed: Int) -> Trip {
@@ -74,6 +79,29 @@ pub fn Trip.events_after(self, time: Duration) -> [Event] {
 pub fn Trip.advance(edit self, input: Input) {
   claim if old @ending is not none { identical(self, old self) }
 
+  // No fish comes or goes, and one that has been landed, scared or lost stays so.
+  claim @shoal.fish.size == old @shoal.fish.size
+  claim every i, was in old @shoal.fish { shoal.may_become(was, @shoal.fish[i]) }
+
+  // The fish on the line is landed exactly when it's within 9 m, and nothing else joins the catch.
+  // Until then the fight goes on for as long as the silk holds.
+  spec is_under_way = old @ending is none
+  claim if is_under_way and old @fight is some(fight) {
+    played = after_tick(fight, input.reel == :haul_in, @time)
+    if @canoe.body.position.distance_to(@rig.lure.body.position) <= 9.0 {
+      @fight is none
+        and @shoal.landings == old @shoal.landings + [Landing { fish: fight.fish, time: @time }]
+    } else if played.silk <= 0.0 {
+      @fight is none
+        and @shoal.landings == old @shoal.landings
+        and @shoal.fish[fight.fish].state == :gone
+    } else {
+      identical(@fight, some(played)) and @shoal.landings == old @shoal.landings
+    }
+  } else {
+    @shoal.landings == old @shoal.landings
+  }
+
   if @ending is not none { return }
   @time += tick.length
   @move(input)
@@ -87,6 +115,10 @@ pub fn Trip.advance(edit self, input: Input) {
 }
 
 pub fn Trip.end(edit self, ending: Ending) {
+  // The first ending stands, and a fish that's still on the line doesn't join the catch.
+  claim @ending == (old @ending else ending)
+  claim identical(self, Trip { ..old self, ending: @ending, track: @track })
+
   if @ending is not none { return }
   @ending = ending
   if @track.last()?.time != @time { @track.push(@fix()) }
@@ -119,6 +151,7 @@ fn Trip.scare_pools(edit self) {
 }
 
 fn Trip.watch_for_strike(edit self) {
+  proved require @fight is none
   claim if old @fight is none and @fight is some(begun) {
     (old @shoal).fish[begun.fish].will_strike(@rig.lure, @canoe.body.position)
   }
@@ -129,17 +162,23 @@ fn Trip.watch_for_strike(edit self) {
 }
 
 fn Trip.play_fish(edit self, reel: Reel) {
-  var fight = @fight.take() else return
-  fight.advance(reel == :haul_in, @time)
+  fight = after_tick(@fight else return, reel == :haul_in, @time)
   if @lure_distance() <= landing_reach {
     @shoal.land(fight.fish, @time)
+    @fight = none
     @note_at_lure(:landing(fight.fish))
   } else if fight.silk <= 0.0 {
     @shoal.lose(fight.fish, @rig.lure.body.position)
+    @fight = none
     @note_at_lure(:escape(fight.fish))
   } else {
     @fight = fight
   }
+}
+
+fn after_tick(take fight: Fight, is_hauling: Bool, now: Duration) -> Fight {
+  fight.advance(is_hauling, now)
+  fight
 }
 
 // The trip goes on for a moment after the last fish, so that the player sees what became of it.

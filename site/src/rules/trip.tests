@@ -39,6 +39,37 @@ test "a fish that's hauled between its leaps is landed" {
   expect trip.rig.lure.gait != :taken
 }
 
+test "a fish is landed at the first tick that it's within 9 m of the canoe" {
+  var trip = with_agujon_on()
+  while trip.fight is some(fight) {
+    expect trip.lure_distance() > 9.0
+    trip.advance(Input { reel: if fight.leap(trip.time) is none { :haul_in } else { :hold } })
+  }
+
+  expect trip.shoal.landings.size == 1 and 8.9 < trip.lure_distance() <= 9.0
+}
+
+test "a fish that has torn free isn't hooked again, though the lure goes on skipping in its pool" {
+  var trip = with_agujon_on()
+  fish = trip.fight?.fish else panic("no fish")
+
+  // Each fish is left on the line until the silk wears through, with the canoe put back in place.
+  while trip.ending is none {
+    trip.canoe.body = upwind_of(2, 38.0).canoe.body
+    trip.run(1s)
+  }
+
+  other = if fish == 4 { 5 } else { 4 }
+  expect trip.story() == [:strike(fish), :escape(fish), :strike(other), :escape(other)]
+}
+
+test "a fish that's still on the line when the player heads home isn't counted" {
+  var trip = with_agujon_on()
+  trip.end(:went_home)
+  trip.run(30s, input: Input { reel: :haul_in })
+  expect trip.ending == :went_home and trip.shoal.grams_landed() == 0
+}
+
 test "a fish tears free if it's hauled through its leaps, or left too long" {
   var trip = with_agujon_on()
   fish = trip.fight?.fish else panic("no fish")
