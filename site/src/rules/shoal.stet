@@ -70,12 +70,14 @@ pub fn Shoal.swim(edit self, bait: Lure, canoe: Vector, now: Duration) {
 // Hooks the first fish that strikes, if any does, and says which it is.
 pub fn Shoal.strike(edit self, bait: Lure, canoe: Vector) -> Int? {
   claim if result is some(i) {
-    0 <= i < old @fish.size and (old @fish)[i].will_strike(bait, canoe)
+    0 <= i < old @fish.size
+      and (old @fish)[i].will_strike(bait, canoe)
+      and (old @fish)[i].can_reach(bait)
   }
 
   claim @fish.size == old @fish.size
-  claim every i in 0..@fish.size {
-    @fish[i].state == if result == i { :hooked } else { (old @fish)[i].state }
+  claim every i, was in old @fish {
+    identical(@fish[i], if result == i { Fish { ..was, state: :hooked } } else { was })
   }
 
   claim (result is none)

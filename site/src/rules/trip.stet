@@ -1,8 +1,9 @@
 // One afternoon's fishing. This ties the other rules together, a tick at a time.
 import ./canoe { Canoe }
 import ./fight { Fight }
+import ./fish { Fish }
 import ./lure { Gait }
-import ./reef { Reef }
+import ./reef { Disc, Pool, Reef }
 import ./rig { Reel, Rig }
 import ./shoal { Landing, Shoal }
 import ./tick
@@ -102,6 +103,43 @@ pub fn Trip.advance(edit self, input: Input) {
     @shoal.landings == old @shoal.landings
   }
 
+  // A fight begins only with a fish that has decided to strike, and does whenever one is in reach.
+  claim if is_under_way and old @fight is none {
+    (bait, boat) = (@rig.lure, @canoe.body.position)
+    if @fight is some(fight) {
+      one = Fish { ..@shoal.fish[fight.fish], state: (old @shoal.fish)[fight.fish].state }
+      one.will_strike(bait, boat)
+        and one.can_reach(bait)
+        and fight.silk == 1.0
+        and fight.since == @time
+    } else {
+      every one in @shoal.fish { not (one.will_strike(bait, boat) and one.can_reach(bait)) }
+    }
+  }
+
+  // The skips that a fish goes by are from the last 8 seconds of this trip.
+  claim if is_under_way {
+    every skip in @rig.lure.skips { @time - skip.time <= 8s }
+  }
+
+  // A free fish flees exactly when the canoe disturbs its pool.
+  claim every i, was in old @shoal.fish {
+    if is_under_way and was.is_free() {
+      (@shoal.fish[i].state == :gone) == is_disturbed(was.home, @reef.pools, @canoe)
+    }
+  }
+
+  // The trip ends when six minutes are up, and no sooner while there's a fish to catch.
+  claim if is_under_way {
+    @time == old @time + 10ms
+      and if @time >= 6m {
+        @ending == :sunset
+      } else {
+        @ending is none
+          or (@ending == :fished_out and every one in @shoal.fish { one.state is :landed | :gone })
+      }
+  }
+
   if @ending is not none { return }
   @time += tick.length
   @move(input)
@@ -142,7 +180,18 @@ fn Trip.scare_pools(edit self) {
     if @canoe.disturbs(pool.water) { @shoal.left_in(pool.water) == 0 }
   }
 
+  // Those fish are gone, and no others are touched.
+  claim @shoal.fish.size == old @shoal.fish.size
+  claim every j, was in old @shoal.fish {
+    identical(@shoal.fish[j], after_scares(was, @reef.pools, @canoe))
+  }
+
   for i, pool in @reef.pools {
+    invariant @shoal.fish.size == old @shoal.fish.size
+    invariant every j, was in old @shoal.fish {
+      identical(@shoal.fish[j], after_scares(was, @reef.pools[..i], @canoe))
+    }
+
     if @canoe.disturbs(pool.water) and @shoal.left_in(pool.water) > 0 {
       @shoal.scare(pool.water)
       @events.push(Event { what: :scare(i), place: pool.water.center, time: @time })
@@ -150,10 +199,23 @@ fn Trip.scare_pools(edit self) {
   }
 }
 
+spec fn after_scares(one: Fish, pools: [Pool], boat: Canoe) -> Fish {
+  if one.is_free() and is_disturbed(one.home, pools, boat) {
+    Fish { ..one, state: :gone }
+  } else {
+    one
+  }
+}
+
+spec fn is_disturbed(home: Disc, pools: [Pool], boat: Canoe) -> Bool {
+  any pool in pools { pool.water == home and boat.disturbs(pool.water) }
+}
+
 fn Trip.watch_for_strike(edit self) {
   proved require @fight is none
-  claim if old @fight is none and @fight is some(begun) {
-    (old @shoal).fish[begun.fish].will_strike(@rig.lure, @canoe.body.position)
+  claim if @fight is some(begun) {
+    one = (old @shoal).fish[begun.fish]
+    one.will_strike(@rig.lure, @canoe.body.position) and one.can_reach(@rig.lure)
   }
 
   fish = @shoal.strike(@rig.lure, @canoe.body.position) else return
