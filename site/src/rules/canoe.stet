@@ -5,6 +5,8 @@ import ./reef { Disc, Reef }
 import ./tick
 import ./vector { Vector, polar, up }
 
+part proofs/canoe
+
 const thrust = 4.76
 const forward_drag = 0.85
 const sideways_drag = 2.4
@@ -41,6 +43,19 @@ pub fn Canoe.threatens(self, water: Disc) -> Bool { water.gap_to(@body.position)
 
 // `paddle` points the way to go, and its length is the effort, up to 1.
 pub fn Canoe.advance(edit self, paddle: Vector, pull: Vector, reef: Reef) {
+  // Unless it meets the coral, the canoe is left where the paddle and the line have taken it.
+  spec place = glided(old self, paddle, pull)
+  spec water = reef.nearest_water(place)
+  claim if Disc { ..water, radius: water.radius - 2.0 }.has(place) {
+    identical(@body.position, place)
+  }
+
+  @glide(paddle, pull)
+  @keep_off_coral(reef)
+  @make_noise()
+}
+
+fn Canoe.glide(edit self, paddle: Vector, pull: Vector) {
   effort = min(paddle.length(), 1.0)
   if effort > 0.0 { @turn_toward(paddle.angle()) }
   @strokes += effort * 1.2 * tick.seconds
@@ -49,9 +64,7 @@ pub fn Canoe.advance(edit self, paddle: Vector, pull: Vector, reef: Reef) {
   forward = bow * @body.velocity.dot(bow)
   drag = forward * forward_drag + (@body.velocity - forward) * sideways_drag
   drive = bow * (thrust * effort * max(bow.dot(paddle.direction()), 0.0))
-  @body.accelerate(drive - drag + pull.level() / mass, tick.seconds)
-  @keep_off_coral(reef)
-  @make_noise()
+  @body.yield_to(pull.level(), mass, drive - drag)
 }
 
 fn Canoe.turn_toward(edit self, angle: F64) {

@@ -1,5 +1,6 @@
 // A line can pull and can go slack, but never pushes. The kite line and the lure line are both
-// Lines, and `Line.pull` is the only way that either of them moves anything.
+// Lines. `Line.pull` gives the force, and `Body.yield_to` is the only way that it moves anything.
+import ./tick
 import ./vector { Vector }
 
 pub data Line {
@@ -16,6 +17,32 @@ pub data Body { position: Vector, velocity: Vector = Vector {} }
 pub fn Body.accelerate(edit self, acceleration: Vector, seconds: F64) {
   @velocity += acceleration * seconds
   @position += @velocity * seconds
+}
+
+// Moves a body for one tick under a line's pull. `other` is its acceleration from everything else.
+pub fn Body.yield_to(edit self, pull: Vector, mass: F64, other: Vector) {
+  proved require 0.1 <= mass <= 100.0
+  claim has_yielded(@position, place_after(old self, Vector {}, mass, other), pull)
+  claim identical(@position, place_after(old self, pull, mass, other))
+
+  @accelerate(other + pull / mass, tick.seconds)
+}
+
+pub spec fn place_after(body: Body, pull: Vector, mass: F64, other: Vector) -> Vector {
+  opaque  // This keeps the floats out of the proofs that compare two calls.
+  body.position + (body.velocity + (other + pull / mass) * tick.seconds) * tick.seconds
+}
+
+// Whether a pull has left something no farther back, along any axis, than it would have been
+// anyway.
+pub spec fn has_yielded(pulled: Vector, unpulled: Vector, pull: Vector) -> Bool {
+  keeps_up(pulled.x, unpulled.x, pull.x)
+    and keeps_up(pulled.y, unpulled.y, pull.y)
+    and keeps_up(pulled.z, unpulled.z, pull.z)
+}
+
+spec fn keeps_up(pulled: F64, unpulled: F64, pull: F64) -> Bool {
+  (if pull >= 0.0 { not (pulled < unpulled) }) and (if pull <= 0.0 { not (pulled > unpulled) })
 }
 
 pub fn Line.tension(self, distance: F64, parting_speed: F64) -> F64 {
@@ -45,11 +72,16 @@ spec fn pushes(force: F64, span: F64) -> Bool {
   (span >= 0.0 and force < 0.0) or (span <= 0.0 and force > 0.0)
 }
 
+// Whether this line could put such a force on its `near` end, without pushing.
+pub spec fn Line.could_give(self, force: Vector, near: Vector, far: Vector) -> Bool {
+  gap = far - near
+  is_push = pushes(force.x, gap.x) or pushes(force.y, gap.y) or pushes(force.z, gap.z)
+  not is_push and if gap.length() <= @length { force == Vector {} }
+}
+
 // The force on the `near` end of the line.
 pub fn Line.pull(self, near: Body, far: Body) -> Vector {
-  spec gap = far.position - near.position
-  claim not pushes(result.x, gap.x) and not pushes(result.y, gap.y) and not pushes(result.z, gap.z)
-  claim if gap.length() <= @length { result == Vector {} }
+  claim @could_give(result, near.position, far.position)
 
   span = far.position - near.position
   distance = span.length()

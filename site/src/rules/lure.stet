@@ -1,8 +1,9 @@
 // The lure is a tassel of spider silk. It skips if its line is lifting it when it meets the water,
 // sinks if the line isn't, and flies if the line holds it clear.
 import ./line { Body }
-import ./tick
 import ./vector { Vector, up }
+
+part proofs/lure
 
 // A skip is recent for this long.
 pub const memory = 8s
@@ -56,18 +57,18 @@ pub fn Lure.advance(edit self, pull: Vector, wind: Vector, now: Duration) {
 pub fn Lure.tow(edit self, pull: Vector, thrust: Vector) {
   @stop_skipping(:taken)
   @body = Body { position: @body.position.level(), velocity: @body.velocity.level() }
-  @body.accelerate(pull.level() / mass + thrust - @body.velocity * water_drag, tick.seconds)
+  @body.yield_to(pull.level(), mass, thrust - @body.velocity * water_drag)
 }
 
 fn Lure.swing(edit self, pull: Vector, wind: Vector) {
   drag = (wind - @body.velocity) * air_drag
-  @body.accelerate(pull / mass + drag - up(gravity), tick.seconds)
+  @body.yield_to(pull, mass, drag - up(gravity))
 }
 
 // Silk weighs little in the water, so a slight pull will bring it up.
 fn Lure.wallow(edit self, pull: Vector) {
   @body.velocity.z = max(@body.velocity.z, -0.4)
-  @body.accelerate(pull / mass - @body.velocity * water_drag - up(gravity_in_water), tick.seconds)
+  @body.yield_to(pull, mass, -@body.velocity * water_drag - up(gravity_in_water))
   @body.position.z = max(@body.position.z, -deepest)
 }
 

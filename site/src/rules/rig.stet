@@ -7,6 +7,8 @@ import ./tick
 import ./vector { Vector, polar, up }
 import ./wind { Wind }
 
+part proofs/rig
+
 pub const least_line = 7.0
 pub const most_line = 70.0
 const lure_line_length = 11.0
@@ -63,16 +65,32 @@ pub fn Rig.reel(edit self, reel: Reel) {
 }
 
 pub fn Rig.advance(edit self, hand: Body, wind: Wind, now: Duration, fish_thrust: Vector? = none) {
+  // Each line draws the kite and the lure toward its other end, or does nothing.
+  spec kite = old @kite.position
+  spec bait = old @lure.body.position
+  claim before Rig.fly_kite(_, to_hand, to_lure, _, _) {
+    (old @kite_line()).could_give(to_hand, kite, hand.position)
+      and (old @lure_line()).could_give(to_lure, kite, bait)
+  }
+
+  claim before Lure.advance(_, pull, _, _) { (old @lure_line()).could_give(pull, bait, kite) }
+  claim before Lure.tow(_, pull, _) { (old @lure_line()).could_give(pull, bait, kite) }
+
   air = wind.at(@kite.position, now)
   on_lure = @lure_line().pull(@lure.body, @kite)
-  on_kite = @kite_line().pull(@kite, hand) + @lure_line().pull(@kite, @lure.body)
-  @kite.accelerate(on_kite + @air_force(air - @kite.velocity, now) - up(kite_weight), tick.seconds)
+  to_hand = @kite_line().pull(@kite, hand)
+  to_lure = @lure_line().pull(@kite, @lure.body)
+  @fly_kite(to_hand, to_lure, air, now)
   @float_kite()
   if fish_thrust is some(thrust) {
     @lure.tow(on_lure, thrust)
   } else {
     @lure.advance(on_lure, air, now)
   }
+}
+
+fn Rig.fly_kite(edit self, to_hand: Vector, to_lure: Vector, air: Vector, now: Duration) {
+  @kite.yield_to(to_hand + to_lure, 1.0, @air_force(air - @kite.velocity, now) - up(kite_weight))
 }
 
 // A leaf kite never sits still. It weaves from side to side, which keeps the lure dancing.

@@ -56,6 +56,39 @@ test "a move arrives late at the kite, and later at the lure" {
   expect 1s < kite_delay < lure_delay < 8s
 }
 
+// What one tick adds to the velocities of the kite and the lure in still air, with the hand and the
+// lure this far from the kite. The kite line is 20 m long, and the lure line 11 m.
+fn tug(kite: Vector, to_hand: Vector, to_lure: Vector, has_fish: Bool = false) -> (Vector, Vector) {
+  var rig = Rig { kite: Body { position: kite }, lure: Lure(kite + to_lure), line_out: 31.0 }
+  thrust = if has_fish { some(Vector {}) } else { none }
+  rig.advance(Body { position: kite + to_hand }, Wind { speed: 1e-12 }, 0s, fish_thrust: thrust)
+  (rig.kite.velocity, rig.lure.body.velocity)
+}
+
+fn is_about(found: Vector, wanted: Vector) -> Bool { (found - wanted).length() < 1e-9 }
+
+test "a kite line that's stretched by a meter draws the kite to the hand, and not the lure" {
+  way = polar(F64(each(0..6)), 0.8) - up(0.6)
+  (kite, lure) = tug(up(13.0), way * 21.0, up(-5.0))
+  (loose_kite, loose_lure) = tug(up(13.0), way * 19.9, up(-5.0))
+  expect is_about(loose_kite, up(-0.03)) and is_about(loose_lure, up(-0.075))
+  expect is_about(kite - loose_kite, way * 0.07) and lure == loose_lure
+}
+
+test "a stretched lure line draws its ends together, with the lure in the air, sunk or taken" {
+  (height, has_fish) = each((3.0, false), (-1.0, false), (0.0, true))
+  way = polar(F64(each(0..6)), 0.8) - up(0.6)
+  start = up(height) - way * 12.0
+  (kite, lure) = tug(start, up(-5.0), way * 12.0, has_fish: has_fish)
+  (loose_kite, loose_lure) = tug(up(height) - way * 10.9, up(-5.0), way * 10.9, has_fish: has_fish)
+  expect is_about(loose_kite, up(-0.03)) and is_about(loose_lure.level(), Vector {})
+
+  // The lure has a tenth of the kite's mass, and a fish keeps it at the surface.
+  impulse = way * (1.9 / 11.0 * 0.01)
+  expect is_about(kite - loose_kite, impulse)
+  expect is_about(lure - loose_lure, (if has_fish { impulse.level() } else { impulse }) * -10.0)
+}
+
 test "line that's let out faster than the kite can take it goes slack, and doesn't push" {
   var flight = Flight(20.0)
   flight.hand.velocity.x = 4.0

@@ -142,7 +142,8 @@ pub fn Trip.advance(edit self, input: Input) {
 
   if @ending is not none { return }
   @time += tick.length
-  @move(input)
+  @rig.reel(input.reel)
+  @move(input.paddle)
   @scare_pools()
   @shoal.swim(@rig.lure, @canoe.body.position, @time)
   if @fight is none { @watch_for_strike() } else { @play_fish(input.reel) }
@@ -162,10 +163,16 @@ pub fn Trip.end(edit self, ending: Ending) {
   if @track.last()?.time != @time { @track.push(@fix()) }
 }
 
-fn Trip.move(edit self, input: Input) {
+fn Trip.move(edit self, paddle: Vector) {
+  // The kite line draws the canoe toward the kite, and its other end is in the fisher's hand.
+  claim before Canoe.advance(boat, _, pull, _) {
+    (old @rig).kite_line().could_give(pull, boat.hand().position, old @rig.kite.position)
+  }
+
+  claim last Rig.advance(_, hand, _, _, _) returned _ and identical(hand, @canoe.hand())
+
   away = @rig.lure.body.position - @canoe.body.position
-  @rig.reel(input.reel)
-  @canoe.advance(input.paddle, @rig.kite_line().pull(@canoe.hand(), @rig.kite), @reef)
+  @canoe.advance(paddle, @rig.kite_line().pull(@canoe.hand(), @rig.kite), @reef)
   @rig.advance(@canoe.hand(), @wind, @time, fish_thrust: @fight?.thrust(away, @time))
 
   // The lure bounces over an island too, but makes no splash there.

@@ -78,6 +78,22 @@ test "a fish tears free if it's hauled through its leaps, or left too long" {
   expect trip.story() == [:strike(fish), :escape(fish)] and trip.shoal.landings.is_empty()
 }
 
+test "a stretched kite line draws the canoe toward the kite, and a slack one leaves it be" {
+  wind = Wind { angle: F64(each(0..6)) }
+  (line_out, is_taut) = each((28.0, true), (12.0, false))
+  var trip = Trip(Reef { ..lagoon, wind }, 1)
+  hand = trip.canoe.hand().position
+
+  // A long kite line starts stretched by 8.46%, and tows the canoe with 92% of its tension of
+  // 11.85.
+  trip.rig = Rig(hand, wind, line_out)
+  to_kite = trip.rig.kite.position - hand
+  expect (to_kite.length() > trip.rig.kite_line().length) == is_taut
+  trip.advance(Input {})
+  wanted = polar(wind.angle, if is_taut { 0.001092 } else { 0.0 })
+  expect (trip.canoe.body.velocity - wanted).length() < 1e-6
+}
+
 test "nothing strikes at a lure that sinks or flies over the pool" {
   (line_out, meters, gait) = each((30.0, 21.0, Gait.sinking), (50.0, 42.0, Gait.flying))
   var trip = upwind_of(2, line_out, meters: meters)
