@@ -39,6 +39,17 @@ pub fn Lure.advance(edit self, pull: Vector, wind: Vector, now: Duration) {
   claim if @body.position.z < -0.25 { @gait == :sinking }
   claim if @body.position.z > 1.9 { @gait == :flying }
 
+  // While it's skipping, no recent skip is forgotten, and at most one is added. That takes a line
+  // that's lifting the lure, and leaves it just above the place of the skip.
+  spec recent = (old @skips).filter(skip => now - skip.time <= 8s)
+  claim if @gait == :skipping and not identical(@skips, recent) {
+    @skips.last() is some(newest)
+      and identical(@skips, recent + [newest])
+      and newest.time == now
+      and identical(@body.position, newest.place + up(0.01))
+      and pull.z > 0.0
+  }
+
   if @gait == :taken { @gait = :sinking }
   if @body.position.z > 0.0 { @swing(pull, wind) } else { @wallow(pull) }
   @skips.retain(skip => now - skip.time <= memory)
