@@ -1,6 +1,6 @@
 import test_tabs { BrowserTab, css, wait }
 import ./words
-import ./helpers { center_of, number_in, push_off }
+import ./helpers { center_of, number_in, push_off, text_of }
 
 with test_tabs
 
@@ -53,6 +53,39 @@ test "a pause stops the trip, and forgets the keys that were held" {
   expect paid_out(tab) == -11.0
 }
 
+test "the trip pauses each time the window loses the focus, and forgets all that was held" {
+  tab = push_off()
+  for _ in 0..2 {
+    tab.key_down("x")
+    tab.finger_down(css("#sea"), 110.0, 150.0)
+
+    // Hiding a tab takes the focus from its window. The key and the finger are never heard to lift.
+    tab.hide()
+    tab.show()
+    daylight = text_of(tab, "#daylight")
+    wait(3s)
+    expect tab.is_visible("Keep fishing") and text_of(tab, "#daylight") == daylight
+
+    tab.press("enter")
+    expect paid_out(tab) == 0.0 and course(tab) == "adrift"
+    expect text_of(tab, "#daylight") != daylight
+    tab.key_up("x")
+    tab.finger_up()
+  }
+}
+
+test "losing the focus changes nothing on the first screen, or on the last" {
+  tab = helpers.open_game()
+  tab.hide()
+  tab.show()
+  expect not tab.is_visible("Keep fishing")
+  tab.click("Push off")
+  helpers.head_home(tab)
+  tab.hide()
+  tab.show()
+  expect text_of(tab, "h1") == "Home early" and not tab.is_visible("Keep fishing")
+}
+
 // Which way the canoe is going after three seconds.
 fn course(tab: BrowserTab) -> Text {
   wait(2.4s)
@@ -88,4 +121,21 @@ test "pressing Command lets go of the keys" {
   tab.key_down("x")
   tab.key_down("meta")
   expect paid_out(tab) == 0.0
+}
+
+test "a reel button works for as long as Space or Enter is held on it" {
+  key = each("space", "enter")
+  tab = push_off()
+  tab.focus("Let out")
+  tab.key_down(key)
+  expect paid_out(tab) == 11.0
+  tab.key_up(key)
+  expect paid_out(tab) == 0.0
+}
+
+test "the canoe follows a finger that slides across the water" {
+  tab = push_off()
+  tab.finger_down(css("#sea"), 110.0, 150.0)
+  tab.finger_move(css("#sea"), 110.0, 530.0)
+  expect course(tab) == "south"
 }

@@ -34,6 +34,13 @@ test "no daylight is lost while the tab is hidden" {
   expect text_of(tab, "#daylight") == "6:00 to sunset"
 }
 
+test "a frame that stalls costs a quarter of a second, however long it took" {
+  tab = push_off()
+  tab.set_frame_rate(1)
+  wait(22s)
+  expect text_of(tab, "#daylight") == "5:55 to sunset"
+}
+
 test "paddling into a pool empties it on the map" {
   tab = helpers.open_game()
   tab.click("Squall Passage")
