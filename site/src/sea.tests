@@ -1,4 +1,5 @@
-import test_tabs { BrowserTab, TestColor, css, open_tab, wait }
+import test_tabs { BrowserTab, TestColor, css, open_blank_tab, open_tab, wait }
+import ./rules/pilot
 import ./rules/reefs
 import ./rules/trip { Trip }
 import ./rules/vector { Vector }
@@ -44,4 +45,44 @@ test "each fish of the first pool is painted where it swims" {
     back = one.body.position - one.body.velocity.direction() * 2.2
     expect color_of(tab, back).g > 130
   }
+}
+
+// Whether something white runs along the way between two places, give or take a taut line's sag.
+fn is_strung(tab: BrowserTab, lens: Camera, from: Vector, to: Vector) -> Bool {
+  (start, way) = (lens.project(from), lens.project(to) - lens.project(from))
+  across = Vector { x: -way.y, y: way.x }.direction()
+
+  // The kite, the lure and the canoe hide the ends.
+  for share in [0.4, 0.55, 0.7] {
+    var is_found = false
+    for step in -24..=24 {
+      pixel = start + way * share + across * (F64(step) / 2.0)
+      color = tab.color_at(css("#sea"), pixel.x + 200.0, pixel.y)
+      if color.r > 220 and color.g > 220 and color.b > 220 { is_found = true }
+    }
+
+    if not is_found { return false }
+  }
+
+  true
+}
+
+test "one line is painted from the hand to the kite, and one from the kite to the lure" {
+  set_time_limit(5m)
+  tab = open_blank_tab()
+  tab.visit("/")
+  tab.set_frame_rate(4)
+  wait(9.75s)
+
+  // On a sharp screen, a line is wide enough to fill some pixels with white.
+  tab.resize(1280, 800, pixel_ratio: 2.0)
+  wait(250ms)
+
+  // The first screen shows the pilot's trip, which starts a frame late.
+  var outing = Trip(reefs.all[0], 1)
+  while outing.time < 9.75s { outing.advance(pilot.steer(outing)) }
+  (now, hand) = (outing.fix(), outing.canoe.hand().position)
+  lens = Camera(outing, 1280.0, 800.0)
+  expect is_strung(tab, lens, hand, now.kite) and is_strung(tab, lens, now.kite, now.lure)
+  expect not is_strung(tab, lens, hand, now.lure)
 }
