@@ -11,9 +11,18 @@ pub fn grams_at(reef_name: Str) -> Int { @saved.value.grams_by_reef.get(reef_nam
 
 // Keeps a catch if it's the heaviest yet, and says whether it was.
 pub fn offer(reef_name: Text, grams: Int) -> Bool {
-  @saved.change(bests => {
-    is_best = grams > (bests.grams_by_reef.get(reef_name) else 0)
-    if is_best { bests.grams_by_reef[reef_name] = grams }
-    is_best
-  })
+  @saved.change(bests => bests.keep_heavier(reef_name, grams))
+}
+
+fn Bests.keep_heavier(edit self, reef_name: Text, grams: Int) -> Bool {
+  spec best = (old @grams_by_reef).get(reef_name) else 0
+  claim result == (grams > best)
+  claim (@grams_by_reef.get(reef_name) else 0) == max(grams, best)
+  claim every name, other in old @grams_by_reef {
+    name == reef_name or @grams_by_reef.get(name) == other
+  }
+
+  is_best = grams > (@grams_by_reef.get(reef_name) else 0)
+  if is_best { @grams_by_reef[reef_name] = grams }
+  is_best
 }
