@@ -1,3 +1,4 @@
+import ./pilot
 import ./reefs
 import ./vector { polar }
 
@@ -142,4 +143,65 @@ test "a houndfish follows the best of lures, and won't strike with the canoe too
   houndfish = trip.shoal.fish[4]
   expect houndfish.state == :chasing and houndfish.skips_seen(trip.rig.lure) >= 8
   expect trip.story().is_empty()
+}
+
+type Seconds = Int where 1 <= it <= 30
+type Seed = Int where 0 <= it < 1_000_000
+
+// A spell of the pilot's play, or of holding any controls at all.
+type Whim = fish_well(Seconds) | hold(east: i8, south: i8, reel: Reel, seconds: Seconds)
+
+test "however it's played from the first strike, the rig stays sane and the story matches the fish" (
+  seed: Seed,
+  whims: [Whim; 4],
+) {
+  set_time_limit(120s)
+  var trip = Trip(reefs.all[seed % 3], seed)
+  while trip.fight is none and trip.time < 1m { trip.advance(pilot.steer(trip)) }
+  expect trip.fight is not none
+  for whim in whims {
+    match whim {
+      :fish_well(seconds) => trip.run_checked(1s * seconds, pilot.steer)
+      :hold(east, south, reel, seconds) => {
+        paddle = Vector { x: F64(east), y: F64(south) } / 16.0
+        trip.run_checked(1s * seconds, _ => Input { paddle, reel })
+      }
+    }
+
+    expect_story_to_match(trip)
+  }
+}
+
+// The claims about forces say little of a number that's infinite or NaN. None passes these.
+fn Trip.run_checked(edit self, time: Duration, player: fn(Trip) -> Input) {
+  for _ in 0..time / 100ms {
+    @run(100ms, input: player(self))
+    now = @fix()
+    expect @reef.channels().any(water => water.gap_to(now.canoe) < -1.9) and now.canoe.z == 0.0
+    expect now.kite.z >= 0.0 and now.lure.z >= -1.5 and 7.0 <= @rig.line_out <= 70.0
+
+    // Both lines are springy. Hauling while paddling into a gust stretches the kite line by a
+    // third, and a fish that's hauled as it leaps can double the lure line.
+    expect (now.kite - now.canoe).length() < @rig.kite_line().length * 1.5 + 2.0
+    expect (now.lure - now.kite).length() < 11.0 * 3.0
+    expect @canoe.body.velocity.length() < 6.0 and 4.9 < @canoe.noise < 16.1
+  }
+}
+
+// The advice, the notes and the chart all go by the events, and no claim covers those.
+fn expect_story_to_match(trip: Trip) {
+  for i, one in trip.shoal.fish {
+    pool = trip.reef.pools.find_where(it => it.water == one.home) else panic("no pool")
+    own = trip.story()
+      .filter(what => what == :strike(i) or what == :landing(i) or what == :escape(i))
+    expect match one.state {
+      :cruising | :chasing => own.is_empty() and not trip.was_scared(pool)
+      :hooked => own == [:strike(i)]
+      :landed => own == [:strike(i), :landing(i)]
+      :gone => own == [:strike(i), :escape(i)] or (own.is_empty() and trip.was_scared(pool))
+    }
+  }
+
+  times = trip.events.map(event => event.time)
+  expect times == times.sorted()
 }
