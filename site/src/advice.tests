@@ -1,4 +1,5 @@
 import ./rules/pilot
+import ./rules/reef { Reef }
 import ./rules/reefs
 import ./rules/trip { Input }
 import ./rules/vector { Vector }
@@ -61,4 +62,29 @@ test "a player who has let out all the line isn't told to let out more" {
     outing.advance(Input { paddle: Vector { x: 1.0 }, reel: :let_out })
     expect outing.rig.line_out < 70.0 or not for_trip(outing).text.contains("Let out")
   }
+}
+
+test "a fish that won't strike for the canoe says so, and not that it wants more skips" {
+  lagoon = reefs.all[0]
+  hounds = Pool { ..lagoon.pools[0], fish: [:houndfish] }
+  var outing = Trip(Reef { ..lagoon, pools: [hounds] }, 1), said = Set<Text>()
+  while outing.fight is none and outing.time < 1m {
+    text = for_trip(outing).text
+    if text.contains("following") {
+      boat = outing.canoe.body.position
+      room = min(boat.distance_to(outing.shoal.fish[0].body.position), outing.lure_distance())
+      expect text
+        == if room < 34.0 {
+          "Houndfish following, but it wants the canoe 34 m away."
+        } else {
+          "Houndfish following! It wants 8 skips in 8 seconds."
+        }
+
+      said.add(text)
+    }
+
+    outing.advance(pilot.steer(outing))
+  }
+
+  expect said.size == 2
 }

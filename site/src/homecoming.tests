@@ -1,5 +1,8 @@
 import test_tabs { BrowserTab, css, wait }
 import ./helpers { center_of, head_home, hold, open_game, push_off, text_of }
+import ./rules/pilot
+import ./rules/reef { Pool, Reef }
+import ./rules/reefs
 import ./rules/vector { Vector }
 
 with test_tabs
@@ -102,4 +105,17 @@ test "the trip ends by itself at sunset" {
   wait(361s)
   expect text_of(tab, "h1") == "The sun has set"
   expect text_of(tab, "#gaits li") == "Sinking 6:00 Skipping 0:00 Flying 0:00 Fish on 0:00"
+}
+
+test "a trip that runs out of fish is praised only if all of them were landed" {
+  lagoon = reefs.all[0]
+  first = Pool { ..lagoon.pools[0], fish: [:keeltail] }
+  under_the_canoe = Pool { ..first, water: lagoon.main_channel[0] }
+  (pools, wanted) = each(
+    ([first].list(), "Every last fish"),
+    ([first, under_the_canoe].list(), "The pools are empty"),
+  )
+  var outing = Trip(Reef { ..lagoon, pools }, 1)
+  while outing.ending is none { outing.advance(pilot.steer(outing)) }
+  expect outing.shoal.landings.size == 1 and headline(outing) == wanted
 }
