@@ -33,6 +33,17 @@ test "scraping along the coral is louder than any paddling" {
   expect canoe.noise > 14.0 and canoe.body.position.x > 12.0
 }
 
+test "the noise of a scrape dies down, whether the canoe rests against the coral or leaves it" {
+  var canoe = Canoe(strait)
+  canoe.paddle(Vector { x: 1.0, y: 1.0 }, 8s)
+  expect canoe.noise.is_near(16.0, 0.1)
+
+  var leaving = copy canoe
+  leaving.paddle(Vector { x: 1.0, y: -0.3 }, 5s)
+  canoe.paddle(Vector { y: 1.0 }, 10s)
+  expect leaving.noise.is_near(12.0, 0.3) and canoe.noise < 6.0 and canoe.body.position.y > 7.8
+}
+
 test "a pool is disturbed as soon as the ring touches its edge" {
   canoe = Canoe(strait)
   expect canoe.disturbs(reef.disc(13.0, 0.0, 8.0))

@@ -46,3 +46,42 @@ test "slow skips never add up for a houndfish, since old ones are forgotten" {
   expect bait.gait == :skipping and fish_of(:keeltail).will_strike(bait, far_off)
   expect not fish_of(:houndfish).will_strike(bait, far_off)
 }
+
+// Where a fish is at each tick of ten seconds, while the lure and the canoe keep still.
+fn path_of(take one: Fish, bait: Lure, canoe: Vector) -> List<Vector> {
+  var path = List<Vector>()
+  for i in 0..1000 {
+    one.swim(bait, canoe, tick.length * i)
+    path.push(one.body.position)
+  }
+
+  path
+}
+
+const near_the_edge = Vector { x: 7.0 }
+
+test "a fish closes on a lure that skips, but bites only once it has decided to strike" {
+  (skips, will_bite) = each((3, false), (4, true))
+  bait = skipped(skips, near_the_edge)
+  gaps = path_of(fish_of(:keeltail), bait, far_off).map(at => at.distance_to(near_the_edge))
+  expect gaps[300..].all(gap => gap < 3.5)
+  expect gaps[300..].any(gap => gap <= 1.0) == will_bite
+}
+
+test "a fish circles its pool in just the same way, with the lure sunk, flying or far away" {
+  var bait = Lure(near_the_edge)
+  dangle(edit bait, each(0.0, 1.5), 0s, 2s)
+  path = path_of(fish_of(:keeltail), bait, far_off)
+  expect path == path_of(fish_of(:keeltail), Lure(far_off), far_off)
+  expect path.all(at => at.length() < 8.0) and path[300].distance_to(path[999]) > 4.0
+}
+
+test "a fish that has fled swims away from the canoe" {
+  path = path_of(Fish { ..fish_of(:keeltail), state: :gone }, Lure(middle), Vector { y: 12.0 })
+  expect path[999].y < -60.0
+}
+
+test "a fish can bite a lure that's within a meter" {
+  expect fish_of(:keeltail).can_reach(Lure(Vector { y: 1.0 }))
+  expect not fish_of(:keeltail).can_reach(Lure(Vector { y: 1.01 }))
+}

@@ -1,5 +1,6 @@
 import ./helpers { skipped }
 import ./reefs
+import ./species { Species }
 
 const lagoon = reefs.all[0]
 const far_off = Vector { x: -500.0 }
@@ -48,4 +49,37 @@ test "a scare empties one pool, but leaves a hooked fish on the line" {
   shoal.scare(lagoon.pools[0].water)
   expect shoal.fish[0].state == :hooked
   expect lagoon.pools.map(pool => shoal.left_in(pool.water)) == [0, 2, 2, 2, 1]
+}
+
+test "the catch weighs what its fish do, and one that tore free adds nothing" {
+  var shoal = Shoal(lagoon, 1)
+  for (which, grams) in [(8, 4100), (3, 1700), (2, 500)] {
+    shoal.fish[which].grams = grams
+    shoal.fish[which].state = :hooked
+  }
+
+  shoal.land(8, 5s)
+  shoal.lose(3, Vector {})
+  shoal.land(2, 6s)
+  expect shoal.grams_landed() == 4600
+}
+
+table weights(kind: Species) -> (Int, Int) {
+  :keeltail  => (400, 600)
+  :agujon    => (1200, 2000)
+  :houndfish => (3300, 5400)
+}
+
+test "each pool starts with its own fish in it, of a likely weight in whole 100 g" (seed: u32) {
+  waters = reefs.all[seed % 3]
+  shoal = Shoal(waters, seed)
+  for pool in waters.pools {
+    stock = shoal.fish.filter(one => one.home == pool.water)
+    expect stock.map(one => one.species) == pool.fish
+    for one in stock {
+      (least, most) = weights(one.species)
+      expect least <= one.grams <= most and one.grams % 100 == 0
+      expect one.is_free() and pool.water.has(one.body.position)
+    }
+  }
 }

@@ -64,6 +64,15 @@ test "a fish that has torn free isn't hooked again, though the lure goes on skip
   expect trip.story() == [:strike(fish), :escape(fish), :strike(other), :escape(other)]
 }
 
+test "a fish on the line tows the lure away from the canoe, and leaves from where it tears free" {
+  var trip = with_agujon_on()
+  (fish, at_strike) = (trip.fight?.fish else panic("no fish"), trip.lure_distance())
+  trip.run(3.3s)
+  expect trip.lure_distance() > at_strike + 1.0
+  while trip.fight is not none { trip.advance(Input {}) }
+  expect trip.shoal.fish[fish].body.position == trip.fix().lure
+}
+
 test "a fish that's still on the line when the player heads home isn't counted" {
   var trip = with_agujon_on()
   trip.end(:went_home)
@@ -125,6 +134,13 @@ test "the trip ends at sunset, with four fixes for each second" {
   trip.run(7m)
   trip.end(:went_home)
   expect trip.ending == :sunset and trip.time == 6m and trip.track.size == 1441
+}
+
+// slow/every_wind.stet relies on there being no more than these.
+test "a seed chooses one of a thousand winds" {
+  winds = List.filled_by(1000, seed => Trip(lagoon, seed).wind)
+  expect Set.of(winds.map(wind => "{wind.at(Vector {}, 0s).x}")).size == 1000
+  expect Trip(lagoon, 999_377).wind == winds[377]
 }
 
 test "the lure splashes on water, and not on an island" {
