@@ -2,7 +2,7 @@ import test_tabs { BrowserTab, TestColor, css, open_blank_tab, open_tab, wait }
 import ./rules/pilot
 import ./rules/reefs
 import ./rules/trip { Trip }
-import ./rules/vector { Vector }
+import ./rules/vector { Vector, polar }
 
 with test_tabs
 
@@ -47,18 +47,44 @@ test "each fish of the first pool is painted where it swims" {
   }
 }
 
-// Whether something white runs along the way between two places, give or take a taut line's sag.
-fn is_strung(tab: BrowserTab, lens: Camera, from: Vector, to: Vector) -> Bool {
-  (start, way) = (lens.project(from), lens.project(to) - lens.project(from))
+// The first screen, ten seconds into the pilot's trip, and that trip as it's then painted.
+fn first_cast() -> (BrowserTab, Trip) {
+  tab = open_blank_tab()
+  tab.visit("/")
+  tab.set_frame_rate(4)
+  wait(9.75s)
+
+  // On a sharp screen, a thin line is wide enough to fill some pixels with its own color.
+  tab.resize(1280, 800, pixel_ratio: 2.0)
+  wait(250ms)
+
+  var outing = Trip(reefs.all[0], 1)
+  while outing.time < 10s { outing.advance(pilot.steer(outing)) }
+  (tab, outing)
+}
+
+fn pixel_of(outing: Trip, place: Vector) -> Vector {
+  Camera(outing, 1280.0, 800.0).project(place) + Vector { x: 200.0 }
+}
+
+fn paint_at(tab: BrowserTab, pixel: Vector) -> TestColor {
+  tab.color_at(css("#sea"), pixel.x, pixel.y)
+}
+
+fn is_white(color: TestColor) -> Bool { color.r > 220 and color.g > 220 and color.b > 220 }
+
+// Whether something white runs along the way between two pixels, give or take a taut line's sag.
+fn is_strung(tab: BrowserTab, from: Vector, to: Vector) -> Bool {
+  way = to - from
   across = Vector { x: -way.y, y: way.x }.direction()
 
   // The kite, the lure and the canoe hide the ends.
   for share in [0.4, 0.55, 0.7] {
     var is_found = false
     for step in -24..=24 {
-      pixel = start + way * share + across * (F64(step) / 2.0)
-      color = tab.color_at(css("#sea"), pixel.x + 200.0, pixel.y)
-      if color.r > 220 and color.g > 220 and color.b > 220 { is_found = true }
+      if is_white(paint_at(tab, from + way * share + across * (F64(step) / 2.0))) {
+        is_found = true
+      }
     }
 
     if not is_found { return false }
@@ -69,20 +95,30 @@ fn is_strung(tab: BrowserTab, lens: Camera, from: Vector, to: Vector) -> Bool {
 
 test "one line is painted from the hand to the kite, and one from the kite to the lure" {
   set_time_limit(5m)
-  tab = open_blank_tab()
-  tab.visit("/")
-  tab.set_frame_rate(4)
-  wait(9.75s)
+  (tab, outing) = first_cast()
+  hand = pixel_of(outing, outing.canoe.hand().position)
+  (kite, lure) = (pixel_of(outing, outing.fix().kite), pixel_of(outing, outing.fix().lure))
+  expect is_strung(tab, hand, kite) and is_strung(tab, kite, lure)
+  expect not is_strung(tab, hand, lure)
 
-  // On a sharp screen, a line is wide enough to fill some pixels with white.
-  tab.resize(1280, 800, pixel_ratio: 2.0)
-  wait(250ms)
+  // The lure is wider than its line.
+  for side in [-2.0, 2.0] { expect is_white(paint_at(tab, lure + Vector { x: side })) }
+}
 
-  // The first screen shows the pilot's trip, which starts a frame late.
-  var outing = Trip(reefs.all[0], 1)
-  while outing.time < 9.75s { outing.advance(pilot.steer(outing)) }
-  (now, hand) = (outing.fix(), outing.canoe.hand().position)
-  lens = Camera(outing, 1280.0, 800.0)
-  expect is_strung(tab, lens, hand, now.kite) and is_strung(tab, lens, now.kite, now.lure)
-  expect not is_strung(tab, lens, hand, now.lure)
+// A player judges by these two whether the canoe will scare a pool.
+test "the ring of ripples and the edge of a pool are painted at their true sizes" {
+  set_time_limit(5m)
+  (tab, outing) = first_cast()
+  (boat, pool) = (outing.canoe, outing.reef.pools[0].water)
+  var on_ring = 0, on_edge = 0
+  for i in 0..24 {
+    way = polar(F64(i) * 0.26 + 0.1, 1.0)
+    ring = paint_at(tab, pixel_of(outing, boat.body.position + way * boat.noise))
+    edge = paint_at(tab, pixel_of(outing, pool.center + way * pool.radius))
+    if ring.r > 230 and ring.g < 160 and ring.b < 130 { on_ring += 1 }
+    if edge.r > 230 and edge.g > 200 and edge.b < 150 { on_edge += 1 }
+  }
+
+  // The kite line crosses the ring, and the edge is dashed.
+  expect on_ring >= 23 and on_edge >= 8
 }
