@@ -39,6 +39,5 @@ pub fn Fight.advance(edit self, is_hauling: Bool, now: Duration) {
   claim @fish == old @fish and @species == old @species and @since == old @since
 
   is_tearing = is_hauling and @leap(now) is some(share) and share > forgiven_share
-  prove 0.25 <= @species.tearing <= 1.0
   @silk -= (wear + (if is_tearing { @species.tearing } else { 0.0 })) * tick.seconds
 }

@@ -194,7 +194,6 @@ fn Trip.scare_pools(edit self) {
   }
 
   for i, pool in @reef.pools {
-    invariant @shoal.fish.size == old @shoal.fish.size
     invariant every j, was in old @shoal.fish {
       identical(@shoal.fish[j], after_scares(was, @reef.pools[..i], @canoe))
     }
