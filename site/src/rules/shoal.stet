@@ -64,6 +64,11 @@ pub fn Shoal.swim(edit self, bait: Lure, canoe: Vector, now: Duration) {
     if was.is_free() { @fish[i].is_free() } else { @fish[i].state == was.state }
   }
 
+  claim every one in @fish {
+    (one.state == :chasing)
+      == (one.is_free() and bait.gait == :skipping and one.home.has(bait.body.position))
+  }
+
   for edit one in @fish { one.swim(bait, canoe, now) }
 }
 

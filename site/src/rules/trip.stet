@@ -117,6 +117,12 @@ pub fn Trip.advance(edit self, input: Input) {
     }
   }
 
+  // A free fish chases exactly when the lure is skipping in its pool.
+  claim every one in @shoal.fish {
+    is_tempted = @rig.lure.gait == :skipping and one.home.has(@rig.lure.body.position)
+    if is_under_way and one.is_free() { (one.state == :chasing) == is_tempted }
+  }
+
   // The skips that a fish goes by are from the last 8 seconds of this trip.
   claim if is_under_way {
     every skip in @rig.lure.skips { @time - skip.time <= 8s }
