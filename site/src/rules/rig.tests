@@ -98,6 +98,16 @@ test "line that's let out faster than the kite can take it goes slack, and doesn
   expect line.pull(kite, flight.hand) == Vector {}
 }
 
+test "working the reel does nothing to a kite whose line is slack" {
+  var held = Flight(39.0)
+  held.rig.line_out = 60.0
+  var reeled = copy held
+  held.run(1s)
+  reeled.run(1s, reel: each(Reel.let_out, Reel.haul_in))
+  expect reeled.rig.kite_line().slack(reeled.hand.position, reeled.rig.kite.position) > 5.0
+  expect reeled.rig.kite == held.rig.kite
+}
+
 test "a kite that has fallen in the sea flies again" {
   var flight = Flight(39.0)
   flight.rig.kite = Body { position: Vector { x: -5.0 } }
