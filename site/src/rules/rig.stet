@@ -57,6 +57,8 @@ pub fn Rig.lure_line(self) -> Line {
 }
 
 pub fn Rig.reel(edit self, reel: Reel) {
+  claim identical(@kite, old @kite) and identical(@lure, old @lure)
+
   goal = reel.direction * (if @lure.gait == :taken { reel_speed_with_fish } else { reel_speed })
   if goal * @reeling_speed <= 0.0 { @reeling_speed = 0.0 }
   @reeling_speed = tick.ease(@reeling_speed, goal, reel_lag)
@@ -75,6 +77,20 @@ pub fn Rig.advance(edit self, hand: Body, wind: Wind, now: Duration, fish_thrust
 
   claim before Lure.advance(_, pull, _, _) { (old @lure_line()).could_give(pull, bait, kite) }
   claim before Lure.tow(_, pull, _) { (old @lure_line()).could_give(pull, bait, kite) }
+
+  // Apart from those pulls, each is given only the wind or the fish.
+  spec breeze = wind.at(kite, now)
+  claim before Rig.fly_kite(rig, _, _, given, _) {
+    identical(rig.kite, old @kite) and identical(given, breeze)
+  }
+
+  claim before Lure.advance(silk, _, given, _) {
+    identical(silk, old @lure) and identical(given, breeze)
+  }
+
+  claim before Lure.tow(silk, _, given) {
+    identical(silk, old @lure) and identical(some(given), fish_thrust)
+  }
 
   air = wind.at(@kite.position, now)
   on_lure = @lure_line().pull(@lure.body, @kite)

@@ -108,6 +108,33 @@ test "working the reel does nothing to a kite whose line is slack" {
   expect reeled.rig.kite == held.rig.kite
 }
 
+// A second and a half of working the reel, while the hand moves at up to 6 m/s.
+data Move { reel: Reel, east: i8, south: i8 }
+
+test "at every tick, the hand and the reel can only draw the kite nearer than it would have gone" (
+  moves: [Move; 6],
+) {
+  var flight = Flight(39.0)
+  for move in moves {
+    flight.hand.velocity = Vector { x: F64(move.east), y: F64(move.south) } / 30.0
+    for _ in 0..150 {
+      was = copy flight.rig
+      flight.run(tick.length, reel: move.reel)
+
+      // This kite has the same lure, but its reel is still and nobody is pulling its line.
+      var loose = Rig { kite: was.kite, lure: was.lure, line_out: flight.rig.line_out }
+      loose.advance(was.kite, breeze, flight.now)
+      gain = flight.rig.kite.velocity - loose.kite.velocity
+      way = flight.hand.position - was.kite.position
+      if way.length() <= loose.kite_line().length { expect flight.rig.kite == loose.kite }
+      expect [gain.x * way.x, gain.y * way.y].all(along => along >= 0.0)
+
+      // The sea stops a kite that's falling, whichever way it's pulled.
+      expect gain.z * way.z >= 0.0 or min(flight.rig.kite.position.z, loose.kite.position.z) == 0.0
+    }
+  }
+}
+
 test "a kite that has fallen in the sea flies again" {
   var flight = Flight(39.0)
   flight.rig.kite = Body { position: Vector { x: -5.0 } }
