@@ -94,7 +94,7 @@ pub fn Rig.advance(edit self, hand: Body, wind: Wind, now: Duration, fish_thrust
 
   air = wind.at(@kite.position, now)
   on_lure = @lure_line().pull(@lure.body, @kite)
-  to_hand = @kite_line().pull(@kite, hand)
+  to_hand = @trimmed(@kite_line().pull(@kite, hand), air)
   to_lure = @lure_line().pull(@kite, @lure.body)
   @fly_kite(to_hand, to_lure, air, now)
   @float_kite()
@@ -106,18 +106,32 @@ pub fn Rig.advance(edit self, hand: Body, wind: Wind, now: Duration, fish_thrust
 }
 
 fn Rig.fly_kite(edit self, to_hand: Vector, to_lure: Vector, air: Vector, now: Duration) {
-  @kite.yield_to(to_hand + to_lure, 1.0, @air_force(air - @kite.velocity, now) - up(kite_weight))
+  @kite.yield_to(to_hand + to_lure, 1.0, air_force(@kite, air, now) - up(kite_weight))
 }
 
 // A leaf kite never sits still. It weaves from side to side, which keeps the lure dancing.
-fn Rig.air_force(self, airflow: Vector, now: Duration) -> Vector {
+fn air_force(kite: Body, air: Vector, now: Duration) -> Vector {
+  airflow = air - kite.velocity
   across = Vector { x: -airflow.y, y: airflow.x }
   weave = 0.2 * (now.float_seconds() * 1.1).sin()
+  airflow * kite_drag + up(loose_lift(kite, air)) + across * weave
+}
 
-  // A real kite climbs while it's hauled and drops while it's given line, so trimming it makes
-  // things worse at first. This one's lift ignores most of the airflow that the reel causes.
-  airspeed = max(airflow.level().length() + @reeling_speed * 0.7, 0.0)
-  airflow * kite_drag + up(airspeed * kite_lift) + across * weave
+// A real kite drops while it's given line, so trimming it makes things worse at first. This one's
+// lift ignores most of its own drift.
+fn loose_lift(kite: Body, air: Vector) -> F64 {
+  (air - kite.velocity * 0.2).level().length() * kite_lift
+}
+
+// A taut line sets the kite at an angle, so that it feels all the airflow that paddling causes, and
+// little of what the reel does. That changes how hard the line holds it down, by no more than the
+// tension, and never so far that it pushes.
+fn Rig.trimmed(self, pull: Vector, air: Vector) -> Vector {
+  airspeed = max((air - @kite.velocity).level().length() + @reeling_speed * 0.7, 0.0)
+  tension = pull.length()
+  z = pull.z + (airspeed * kite_lift - loose_lift(@kite, air)).clamp(-tension, tension)
+  is_pull = (z < 0.0 and pull.z < 0.0) or (z > 0.0 and pull.z > 0.0)
+  Vector { ..pull, z: if is_pull { z } else { 0.0 } }
 }
 
 fn Rig.float_kite(edit self) {
