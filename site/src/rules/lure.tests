@@ -29,6 +29,23 @@ test "a lure that hangs just clear of the water is flying 2.2 seconds after its 
   expect bait.gait == :flying and bait.skips.is_empty()
 }
 
+test "a lure that hangs just under the water is sinking 2.2 seconds after its last skip" {
+  var bait = released(-0.01, 0.26)
+  bait.body = Body { position: place + up(-0.1) }
+  dangle(edit bait, 0.25, 5.01s, 7.21s)
+  expect bait.gait == :skipping
+  dangle(edit bait, 0.25, 7.21s, 7.22s)
+  expect bait.gait == :sinking and bait.skips.is_empty()
+}
+
+test "a flying lure that drops in the water, and doesn't skip, is sinking at once" {
+  var bait = Lure(place + up(1.0))
+  dangle(edit bait, 0.0, 0s, 500ms)
+  expect bait.gait == :flying
+  dangle(edit bait, 0.0, 500ms, 600ms)
+  expect bait.body.position.z < 0.0 and bait.gait == :sinking
+}
+
 test "a lure keeps its skips up to 25 cm under and 1.9 m up, and no farther" {
   (height, share, count) = each((-0.24, 0.2, 4), (-0.26, 0.2, 0), (1.89, 1.0, 4), (1.91, 1.0, 0))
   var bait = skipped(4, place)
