@@ -39,6 +39,14 @@ pub fn Lure.advance(edit self, pull: Vector, wind: Vector, now: Duration) {
   claim if @body.position.z < -0.25 { @gait == :sinking }
   claim if @body.position.z > 1.9 { @gait == :flying }
 
+  // At any height, the gait is true to what a player sees.
+  claim match @gait {
+    :skipping => any skip in @skips { now - skip.time <= 2.2s }
+    :flying => @body.position.z > 0.0
+    :sinking => not (@body.position.z > 0.0)
+    :taken => false
+  }
+
   // While it's skipping, no recent skip is forgotten, and at most one is added. That takes a line
   // that's lifting the lure, and leaves it just above the place of the skip.
   spec recent = (old @skips).filter(skip => now - skip.time <= 8s)
