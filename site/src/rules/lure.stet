@@ -67,8 +67,8 @@ pub fn Lure.advance(edit self, pull: Vector, wind: Vector, now: Duration) {
     @stop_skipping(:sinking)
   } else if height <= 0.0 and pull.z / mass > gravity_in_water {
     @skip(now)
-  } else if height > flying_height or (height > 0.0 and not @has_just_skipped(now)) {
-    @stop_skipping(:flying)
+  } else if height > flying_height or not @has_just_skipped(now) {
+    @stop_skipping(if height > 0.0 { :flying } else { :sinking })
   }
 }
 
