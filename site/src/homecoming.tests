@@ -77,6 +77,45 @@ test "the chart has each of the three paths, from where it began to where it end
   }
 }
 
+// Steers by the small map, with whichever arrow keys point the way.
+fn paddle_to(tab: BrowserTab, goal: Vector) {
+  for _ in 0..60 {
+    way = goal - center_of(tab, "#you")
+    if way.length() < 6.0 { return }
+    keys = [("left", -way.x), ("right", way.x), ("up", -way.y), ("down", way.y)].filter(
+      ((_, along)) => along > way.length() * 0.38
+    )
+    for (key, _) in keys { tab.key_down(key) }
+    wait(1s)
+    for (key, _) in keys { tab.key_up(key) }
+  }
+
+  panic("the canoe never got there")
+}
+
+test "a path that runs far out to sea is all on the chart" {
+  set_time_limit(5m)
+  tab = push_off()
+  tab.set_frame_rate(4)
+  tab.resize(200, 400)
+  for (x, y) in [(-88.0, -18.0), (-70.0, -50.0), (-38.0, -60.0), (-12.0, -44.0), (-8.0, -12.0)] {
+    paddle_to(tab, Vector { x, y })
+  }
+
+  for (x, y) in [(56.0, -12.0), (84.0, -8.0), (116.0, -14.0)] { paddle_to(tab, Vector { x, y }) }
+  hold(tab, "x", 12s)
+  head_home(tab)
+
+  lure = drawn_path(tab, "lure")
+  expect lure.any(place => place.x > 170.0)
+  box = tab.attribute(css("figure svg[role=img]"), "viewBox") else panic("no chart")
+  [west, north, width, height] =
+    box.words().list().filter_map(number => number.to_float()) else panic("not a box")
+  for place in drawn_path(tab, "canoe") + drawn_path(tab, "kite") + lure {
+    expect west < place.x < west + width and north < place.y < north + height
+  }
+}
+
 test "a scared pool is counted, and marked on the chart" {
   tab = open_game()
   tab.click("Squall Passage")
