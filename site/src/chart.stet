@@ -12,7 +12,11 @@ pub view Chart(outing: Trip) {
 
   <figure>
     <Zoomable label="Chart">
-      <ReefMap waters={outing.reef} label="The paths of the canoe, the kite and the lure">
+      <ReefMap
+        waters={outing.reef}
+        label="The paths of the canoe, the kite and the lure"
+        bounds={logbook.bounds_for(outing.track)}
+      >
         <WindRose angle={outing.wind.angle}/>
         for traveler in Traveler.all {
           <polyline

@@ -1,14 +1,14 @@
 // A reef as it looks on paper. The same map is on the first screen, on deck, and under the chart.
-import ./rules/reef { Disc, Reef, half_height, half_width }
+import ./rules/reef { Bounds, Disc, Reef }
 import ./rules/vector { Vector }
 
 // `children` are drawn on top, in the world's meters.
-pub view ReefMap(waters: Reef, label: Str, children: view()) {
+pub view ReefMap(waters: Reef, label: Str, children: view(), bounds: Bounds = reef.bounds) {
   live channels = discs_path(waters.channels())
   live islands = discs_path(waters.islands.flat_map(island => island.ragged()))
 
   <svg
-    viewBox="{-half_width} {-half_height} {half_width * 2.0} {half_height * 2.0}"
+    viewBox="{bounds.west} {bounds.north} {bounds.east - bounds.west} {bounds.south - bounds.north}"
     role="img"
     aria-label={label}
   >

@@ -1,5 +1,6 @@
 // What's worked out from a trip's track, for the chart.
 import ./lure { Gait }
+import ./reef { Bounds }
 import ./trip { Fix }
 import ./vector { Vector }
 
@@ -24,6 +25,30 @@ pub fn Traveler.meters(self, track: [Fix]) -> Int {
   var total = 0.0
   for i in 1..track.size { total += @place(track[i - 1]).distance_to(@place(track[i])) }
   total.round().to_int_clamped()
+}
+
+// The edges of the chart.
+pub fn bounds_for(track: [Fix]) -> Bounds {
+  // It has the whole reef, and every point of each path.
+  claim is_within(reef.bounds, result)
+  claim every fix in track {
+    every traveler: Traveler { is_within(room_for(traveler.place(fix)), result) }
+  }
+
+  reef.bounds
+}
+
+// Enough room for a dot to be drawn there.
+fn room_for(place: Vector) -> Bounds {
+  Bounds { west: place.x - 4.0, north: place.y - 4.0, east: place.x + 4.0, south: place.y + 4.0 }
+}
+
+spec fn is_within(inner: Bounds, outer: Bounds) -> Bool {
+  sticks_out = inner.west < outer.west
+    or inner.north < outer.north
+    or inner.east > outer.east
+    or inner.south > outer.south
+  not sticks_out
 }
 
 // A stretch of time in which the lure did one thing.

@@ -4,9 +4,11 @@ import ./species { Species }
 import ./vector { Vector, polar }
 import ./wind { Wind }
 
-// Every reef, with its pools, fits in this many meters on each side of the origin.
-pub const half_width = 165.0
-pub const half_height = 110.0
+// The edges of a map.
+pub data Bounds { west: F64, north: F64, east: F64, south: F64 }
+
+// Every reef fits in these, with its pools.
+pub const bounds = Bounds { west: -165.0, north: -110.0, east: 165.0, south: 110.0 }
 
 pub data Disc { center: Vector, radius: F64 }
 

@@ -12,8 +12,9 @@ test "a channel passes through its bends, with no gaps on the way" {
 test "every pool fits on the chart, and no island stands in a channel or a pool" {
   for reef in reefs.all {
     for pool in reef.pools {
-      expect pool.water.center.x.abs() + pool.water.radius < half_width
-      expect pool.water.center.y.abs() + pool.water.radius < half_height
+      (middle, radius) = (pool.water.center, pool.water.radius)
+      expect bounds.west + radius < middle.x < bounds.east - radius
+      expect bounds.north + radius < middle.y < bounds.south - radius
     }
 
     for water in reef.channels() + reef.pools.map(pool => pool.water) {
