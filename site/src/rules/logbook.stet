@@ -35,7 +35,12 @@ pub fn bounds_for(track: [Fix]) -> Bounds {
     every traveler: Traveler { is_within(room_for(traveler.place(fix)), result) }
   }
 
-  reef.bounds
+  var edges = reef.bounds
+  for fix in track {
+    edges = edges.joined(room_for(fix.canoe)).joined(room_for(fix.kite)).joined(room_for(fix.lure))
+  }
+
+  edges
 }
 
 // Enough room for a dot to be drawn there.

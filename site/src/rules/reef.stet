@@ -7,6 +7,15 @@ import ./wind { Wind }
 // The edges of a map.
 pub data Bounds { west: F64, north: F64, east: F64, south: F64 }
 
+pub fn Bounds.joined(self, other: Bounds) -> Bounds {
+  Bounds {
+    west: min(@west, other.west),
+    north: min(@north, other.north),
+    east: max(@east, other.east),
+    south: max(@south, other.south),
+  }
+}
+
 // Every reef fits in these, with its pools.
 pub const bounds = Bounds { west: -165.0, north: -110.0, east: 165.0, south: 110.0 }
 
