@@ -78,13 +78,11 @@ view PoolNames(outing: Trip) {
   }
 }
 
-// Each fish of the catch has its number where it struck.
 view Landings(outing: Trip) {
-  for i, landing in outing.shoal.landings key landing.fish {
-    strike = outing.events.first_where(event => event.what == :strike(landing.fish)) else continue
+  for i, place in logbook.number_places(outing.shoal.landings, outing.events) key i {
     <g class="strike">
-      <circle cx={strike.place.x} cy={strike.place.y} r="3"/>
-      <text x={strike.place.x} y={strike.place.y + 1.4}>"{i + 1}"</text>
+      <circle cx={place.x} cy={place.y} r={logbook.number_radius}/>
+      <text x={place.x} y={place.y + 1.4}>"{i + 1}"</text>
     </g>
   }
 }

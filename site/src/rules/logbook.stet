@@ -1,7 +1,8 @@
 // What's worked out from a trip's track, for the chart.
 import ./lure { Gait }
 import ./reef { Bounds }
-import ./trip { Fix }
+import ./shoal { Landing }
+import ./trip { Event, Fix }
 import ./vector { Vector }
 
 pub table Traveler | title: Str {
@@ -54,6 +55,18 @@ spec fn is_within(inner: Bounds, outer: Bounds) -> Bool {
     or inner.east > outer.east
     or inner.south > outer.south
   not sticks_out
+}
+
+// Each fish of the catch has its number on a disc of this radius.
+pub const number_radius = 3.0
+
+// Each number goes where its fish struck.
+pub fn number_places(landings: [Landing], events: [Event]) -> List<Vector> {
+  landings.map(landing => {
+    strike = events.first_where(event => event.what == :strike(landing.fish))
+      else panic("a fish strikes before it's landed")
+    strike.place
+  })
 }
 
 // A stretch of time in which the lure did one thing.

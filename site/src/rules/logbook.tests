@@ -1,3 +1,7 @@
+import ./pilot
+import ./reefs
+import ./trip { Trip }
+
 fn fix_at(time: Duration, along: F64, gait: Gait) -> Fix {
   kite = Vector { x: 3.0, y: 4.0, z: 12.0 } * along
   Fix { time, canoe: Vector { x: along }, kite, lure: Vector { y: along * 2.0 }, gait }
@@ -20,4 +24,11 @@ test "the chart is only as much larger than the reef as the paths need" {
   expect bounds_for(there_and_back) == reef.bounds
   expect bounds_for([fix_at(0s, 60.0, :flying)])
     == Bounds { ..reef.bounds, east: 184.0, south: 244.0 }
+}
+
+test "two fish from one pool each have a number that can be read" {
+  var outing = Trip(reefs.all[0], 5)
+  while outing.shoal.landings.size < 2 { outing.advance(pilot.steer(outing)) }
+  places = number_places(outing.shoal.landings, outing.events)
+  expect places[0].distance_to(places[1]) >= 6.0
 }
