@@ -32,3 +32,21 @@ test "two fish from one pool each have a number that can be read" {
   places = number_places(outing.shoal.landings, outing.events)
   expect places[0].distance_to(places[1]) >= 6.0
 }
+
+// Here all nine strike in one pool.
+test "wherever the fish struck, no number covers another, and none moves unless it has to" (
+  spots: [(i8, i8); 9],
+) {
+  strikes = spots.map(((x, y)) => Vector { x: F64(x), y: F64(y) } / 12.0)
+  events = List.filled_by(9, i => Event { what: :strike(8 - i), place: strikes[i], time: 1m })
+  places = number_places(List.filled_by(9, i => Landing { fish: 8 - i, time: 2m }), events)
+  expect places.size == 9
+  for i, place in places {
+    expect places[..i].all(earlier => earlier.distance_to(place) >= 6.0)
+    is_clear = places[..i].all(earlier => earlier.distance_to(strikes[i]) >= 6.0)
+    expect (place == strikes[i]) == is_clear
+
+    // It stays close: within 7 m for a pool's second fish, and a little farther for each one more.
+    expect place.distance_to(strikes[i]) <= 7.0 * F64(i).sqrt()
+  }
+}
