@@ -3,7 +3,7 @@ import ./lure { Gait }
 import ./reef { Bounds }
 import ./shoal { Landing }
 import ./trip { Event, Fix }
-import ./vector { Vector }
+import ./vector { Vector, polar }
 
 pub table Traveler | title: Str {
   canoe            | "Canoe"
@@ -60,13 +60,27 @@ spec fn is_within(inner: Bounds, outer: Bounds) -> Bool {
 // Each fish of the catch has its number on a disc of this radius.
 pub const number_radius = 3.0
 
-// Each number goes where its fish struck.
+// Each number goes where its fish struck, or as near as it can without covering an earlier one.
 pub fn number_places(landings: [Landing], events: [Event]) -> List<Vector> {
-  landings.map(landing => {
+  var places = List<Vector>()
+  for landing in landings {
     strike = events.first_where(event => event.what == :strike(landing.fish))
       else panic("a fish strikes before it's landed")
-    strike.place
-  })
+    places.push(clear_place(strike.place, places))
+  }
+
+  places
+}
+
+// Searches outward from `wanted`, in the order of a sunflower's seeds.
+fn clear_place(wanted: Vector, taken: [Vector]) -> Vector {
+  var place = wanted, step = 0.0
+  while taken.any(other => other.distance_to(place) < number_radius * 2.0) {
+    step += 1.0
+    place = wanted + polar(step * 2.4, step.sqrt() * 0.25)
+  }
+
+  place
 }
 
 // A stretch of time in which the lure did one thing.
