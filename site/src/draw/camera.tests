@@ -1,5 +1,6 @@
 import ../rules/pilot
 import ../rules/reefs
+import ../rules/rig { Reel }
 import ../rules/trip { Input }
 
 test "a pixel leads back to the water that was drawn there" {
@@ -25,5 +26,28 @@ test "a lure that streams out behind a hauled kite stays on an upright phone's s
   while outing.time < 25s {
     outing.advance(Input { paddle: Vector { x: 1.0 }, reel: :haul_in })
     expect Camera(outing, 390.0, 800.0).sees(outing.fix().lure, 0.0)
+  }
+}
+
+type Pixels = Int where 200 <= it <= 4000
+
+// Six seconds of holding the same controls.
+data Move { reel: Reel, east: i8, south: i8 }
+
+test "however it's played, all three are 2 m or more inside a window of any shape" (
+  seed: u16,
+  moves: [Move; 4],
+  width: Pixels,
+  height: Pixels,
+) {
+  set_time_limit(120s)
+  var outing = Trip(reefs.all[seed % 3], seed)
+  for move in moves {
+    paddle = Vector { x: F64(move.east), y: F64(move.south) } / 16.0
+    for _ in 0..30 {
+      for _ in 0..20 { outing.advance(Input { paddle, reel: move.reel }) }
+      (now, screen) = (outing.fix(), Camera(outing, F64(width), F64(height)))
+      expect [now.canoe, now.kite, now.lure].all(place => screen.sees(place, -2.0))
+    }
   }
 }
