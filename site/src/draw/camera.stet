@@ -6,6 +6,9 @@ import ../rules/vector { Vector, polar }
 pub const squash = 0.82
 const rise = 0.8
 
+// The fewest meters between the edge of the screen and the canoe, the kite or the lure.
+const border = 3.0
+
 // `scale` is in pixels for each meter.
 pub data Camera { center: Vector, scale: F64, width: F64, height: F64 }
 
@@ -14,8 +17,16 @@ pub fn Camera.new(outing: Trip, width: F64, height: F64) -> Camera {
   now = outing.fix()
   reach = (now.kite - now.canoe).level()
   center = now.canoe + reach * 0.3 + polar(outing.wind.angle, 10.0)
-  across = max(66.0, reach.x.abs() * 1.4 + 14.0)
-  down = max(62.0, reach.y.abs() * 1.4 + 30.0)
+  var across = max(66.0, reach.x.abs() * 1.4 + 14.0), down = max(62.0, reach.y.abs() * 1.4 + 30.0)
+
+  // The lure can stream far beyond the kite, so the view draws back to keep each of them in sight.
+  in_meters = Camera { center, scale: 1.0, width: 0.0, height: 0.0 }
+  for place in [now.canoe, now.kite, now.lure] {
+    offset = in_meters.project(place)
+    across = max(across, (offset.x.abs() + border) * 2.0)
+    down = max(down, (offset.y.abs() + border) * 2.0)
+  }
+
   Camera { center, scale: min(width / across, height / down), width, height }
 }
 
