@@ -53,6 +53,12 @@ test "a pause stops the trip, and forgets the keys that were held" {
   expect paid_out(tab) == -11.0
 }
 
+test "P pauses, even with Caps Lock on" {
+  tab = push_off()
+  tab.press(each("p", "P"))
+  expect tab.is_visible("Keep fishing")
+}
+
 test "the trip pauses each time the window loses the focus, and forgets all that was held" {
   tab = push_off()
   for _ in 0..2 {
