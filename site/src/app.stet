@@ -23,7 +23,7 @@ view Page() {
 
 fn press_key(event: KeyEvent) {
   if game.phase != :fishing { return }
-  if event.key is "Escape" | "p" and not (event.repeat or event.ctrl or event.meta) {
+  if event.key.lower_ascii() is "escape" | "p" and not (event.repeat or event.ctrl or event.meta) {
     // Otherwise this same Escape would close the dialog that it opens.
     event.prevent_default()
     game.pause()
