@@ -59,6 +59,14 @@ test "P pauses, even with Caps Lock on" {
   expect tab.is_visible("Keep fishing")
 }
 
+test "an Escape that's held a little too long still pauses" {
+  tab = push_off()
+  tab.key_down("escape")
+  tab.key_repeat("escape")
+  tab.key_up("escape")
+  expect tab.is_visible("Keep fishing")
+}
+
 test "the trip pauses each time the window loses the focus, and forgets all that was held" {
   tab = push_off()
   for _ in 0..2 {
