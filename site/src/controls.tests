@@ -67,6 +67,27 @@ test "an Escape that's held a little too long still pauses" {
   expect tab.is_visible("Keep fishing")
 }
 
+// Holds a key down until it has repeated this many times.
+fn lean_on(tab: BrowserTab, key: Str, repeats: Int) {
+  tab.key_down(key)
+  for _ in 0..repeats { tab.key_repeat(key) }
+  tab.key_up(key)
+}
+
+test "each key that pauses or resumes does so once, however long it's held" {
+  set_time_limit(5m)
+  (pause, resume) =
+    each(("escape", "escape"), ("p", "enter"), ("enter", "enter"), ("space", "space"))
+  tab = push_off()
+  for repeats in 0..=3 {
+    tab.focus("Pause")
+    lean_on(tab, pause, repeats)
+    expect tab.is_visible("Keep fishing")
+    lean_on(tab, resume, repeats)
+    expect not tab.is_visible("Keep fishing") and tab.is_visible("Haul in")
+  }
+}
+
 test "the trip pauses each time the window loses the focus, and forgets all that was held" {
   tab = push_off()
   for _ in 0..2 {
