@@ -32,8 +32,13 @@ fn press_key(event: KeyEvent) {
   }
 }
 
+// The Escape that opened the pause would close it again as soon as it repeated.
+fn ignore_held_escape(event: KeyEvent) {
+  if event.repeat and event.key == "Escape" { event.prevent_default() }
+}
+
 view Paused() {
-  <dialog.Dialog aria-label="Paused" class="paper" on.close={game.resume()}>
+  <dialog.Dialog aria-label="Paused" class="paper" on.close={game.resume()} on.keydown={ignore_held_escape(event)}>
     <h2>"Paused"</h2>
     <Instructions/>
     <FieldGuide/>
