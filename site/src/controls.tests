@@ -151,6 +151,14 @@ test "one finger paddles while another works the reel" {
   expect course(tab) == "adrift"
 }
 
+test "a finger goes on paddling after another has brushed the water" {
+  tab = push_off()
+  tab.finger_down(css("#sea"), 110.0, 150.0)
+  tab.finger_down(css("#sea"), 110.0, 530.0, finger: 2)
+  tab.finger_up(finger: 2)
+  expect course(tab) == "north"
+}
+
 test "pressing Command lets go of the keys" {
   tab = push_off()
   tab.key_down("x")
