@@ -38,7 +38,12 @@ fn ignore_held_escape(event: KeyEvent) {
 }
 
 view Paused() {
-  <dialog.Dialog aria-label="Paused" class="paper" on.close={game.resume()} on.keydown={ignore_held_escape(event)}>
+  <dialog.Dialog
+    aria-label="Paused"
+    class="paper"
+    on.close={game.resume()}
+    on.keydown={ignore_held_escape(event)}
+  >
     <h2>"Paused"</h2>
     <Instructions/>
     <FieldGuide/>

@@ -159,6 +159,48 @@ test "a finger goes on paddling after another has brushed the water" {
   expect course(tab) == "north"
 }
 
+// Something for a finger to hold, and the button that's lit or the course that's kept while it
+// does.
+table Spot | effect: Str {
+  haul_in  | "Haul in Z"
+  let_out  | "Let out X"
+  north    | "north"
+  south    | "south"
+}
+
+fn touch_at(tab: BrowserTab, spot: Spot, finger: Int) {
+  (target, x, y): (Text, F64, F64) = match spot {
+    :haul_in => ("Haul in", 10.0, 10.0)
+    :let_out => ("Let out", 10.0, 10.0)
+    :north => (css("#sea"), 110.0, 150.0)
+    :south => (css("#sea"), 110.0, 530.0)
+  }
+
+  tab.finger_down(target, x + F64(finger), y, finger: finger)
+}
+
+test "whichever of two fingers lifts, the other still does its work" {
+  set_time_limit(5m)
+  tab = push_off()
+  for kept in Spot.all {
+    for lifted in Spot.all {
+      for is_kept_first in [true, false] {
+        if is_kept_first { touch_at(tab, kept, 1) }
+        touch_at(tab, lifted, 2)
+        if not is_kept_first { touch_at(tab, kept, 1) }
+        tab.finger_up(finger: 2)
+        lit = text_of(tab, ".held")
+        expect (if kept is :north | :south { lit + course(tab) } else { lit }) == kept.effect
+        tab.finger_up()
+        if kept is :north | :south {
+          helpers.head_home(tab)
+          tab.click("Fish again")
+        }
+      }
+    }
+  }
+}
+
 test "pressing Command lets go of the keys" {
   tab = push_off()
   tab.key_down("x")
