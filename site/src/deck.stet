@@ -5,6 +5,7 @@ import ./words
 import ./advice
 import ./controls
 import ./game
+import ./holds
 import ./minimap { Minimap }
 import ./rules/rig { Reel }
 import ./rules/trip
@@ -76,19 +77,20 @@ view Silk(left: F64) {
   </div>
 }
 
-// This works for as long as it's held, by a pointer or by Space or Enter.
+// This works for as long as it's held, by a pointer or by Space or Enter. The page itself hears
+// a key being let go, wherever the focus is by then.
 view ReelButton(reel: Reel, label: Str, shortcut: Str) {
   <button
     class="plain"
     class.held={controls.reel == reel}
     aria-label={label}
-    on.pointerdown={if event.button == 0 { controls.press_button(reel) }}
-    on.pointerup={controls.release_button(reel)}
-    on.pointerleave={controls.release_button(reel)}
-    on.pointercancel={controls.release_button(reel)}
-    on.keydown={if event.key is " " | "Enter" { controls.press_button(reel) }}
-    on.keyup={if event.key is " " | "Enter" { controls.release_button(reel) }}
-    on.blur={controls.release_button(reel)}
+    on.pointerdown={if event.button == 0 { controls.press_button(:pointer(event.id), reel) }}
+    on.pointerup={controls.release_pointer(event)}
+    on.pointerleave={controls.release_pointer(event)}
+    on.pointercancel={controls.release_pointer(event)}
+    on.keydown={
+      if event.key is " " | "Enter" { controls.press_button(holds.holder_of(event), reel) }
+    }
     on.contextmenu={event.prevent_default()}
   >
     {label}

@@ -15,8 +15,8 @@ pub view Sea() {
     aria-label="The canoe, its kite and the lure, on {game.waters.name}"
     on.pointerdown={controls.press_water(event)}
     on.pointermove={controls.drag_water(event)}
-    on.pointerup={controls.release_water(event)}
-    on.pointercancel={controls.release_water(event)}
+    on.pointerup={controls.release_pointer(event)}
+    on.pointercancel={controls.release_pointer(event)}
     on.contextmenu={event.prevent_default()}
     on.mount={await keep_painted(element)}
   ></canvas>
