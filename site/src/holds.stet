@@ -41,6 +41,11 @@ pub fn Holds.release(edit self, holder: Holder) {
 
 pub fn holder_of(event: KeyEvent) -> Holder { :key(event.key.lower_ascii()) }
 
+// A key that comes up is the one that went down in the same place, whatever it's called by then.
+pub proof fn is_known_by_its_place(down: KeyEvent, up: KeyEvent) {
+  claim if up.code == down.code { holder_of(up) == holder_of(down) }
+}
+
 // Returns whether the key is one of the game's.
 pub fn Holds.press_key(edit self, event: KeyEvent) -> Bool {
   // A Mac doesn't report a key that's let go while Command is down.
