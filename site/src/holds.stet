@@ -2,7 +2,7 @@
 import ./rules/rig { Reel }
 import ./rules/vector { Vector }
 
-pub type Holder = key(Text) | pointer(id: Int)
+pub type Holder = key(code: Text) | pointer(id: Int)
 pub type Way = north | south | west | east
 pub type Grip = paddle(Way) | reel(Reel) | water(pixel: Vector)
 
@@ -39,7 +39,7 @@ pub fn Holds.release(edit self, holder: Holder) {
   @grips.retain((other, _) => other != holder)
 }
 
-pub fn holder_of(event: KeyEvent) -> Holder { :key(event.key.lower_ascii()) }
+pub fn holder_of(event: KeyEvent) -> Holder { :key(event.code) }
 
 // A key that comes up is the one that went down in the same place, whatever it's called by then.
 pub proof fn is_known_by_its_place(down: KeyEvent, up: KeyEvent) {
