@@ -8,6 +8,9 @@ import ./rules/lure
 import ./rules/species { Species }
 import ./sea { Sea }
 import ./shore { Instructions, Shore }
+import ./sound { BrowserSpeaker, Speaker }
+
+with Speaker = BrowserSpeaker {}
 
 view Page() {
   <main class="light" on.keydown={press_key(event)} on.keyup={controls.release_key(event)}>

@@ -16,9 +16,22 @@ pub fn wake() {
 pub fn toggle() { @muted.set(@is_on) }
 
 pub fn play(note: Note) {
-  context = @audio else return
-  if not @is_on { return }
+  if @is_on { Speaker.ring(note) }
+}
 
+// A test listens in its place.
+pub port Speaker {
+  ring(note: Note)
+}
+
+pub data BrowserSpeaker {}
+
+pub BrowserSpeaker is Speaker {
+  fn ring(self, note: Note) { strike_drum(note) }
+}
+
+fn strike_drum(note: Note) {
+  context = @audio else return
   start = context.current_time + note.delay.float_seconds()
   frequency = 261.63 * (F64(note.semitones) / 12.0).exp2()
   tone = OscillatorNode(context, frequency: frequency, type: :triangle)
