@@ -95,7 +95,7 @@ pub fn Shoal.strike(edit self, bait: Lure, canoe: Vector) -> Int? {
 
 // Does nothing unless the fish is on the line.
 pub fn Shoal.land(edit self, which: Int, time: Duration) {
-  require 0 <= which < @fish.size
+  proved require 0 <= which < @fish.size
   claim if (old @fish)[which].state == :hooked {
     @landings == old @landings + [Landing { fish: which, time }]
   } else {
@@ -111,7 +111,7 @@ pub fn Shoal.land(edit self, which: Int, time: Duration) {
 
 // A fish that has torn free at `place` doesn't come back.
 pub fn Shoal.lose(edit self, which: Int, place: Vector) {
-  require 0 <= which < @fish.size
+  proved require 0 <= which < @fish.size
   claim every i, was in old @fish {
     @fish[i].state == if i == which and was.state == :hooked { :gone } else { was.state }
   }

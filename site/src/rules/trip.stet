@@ -177,6 +177,15 @@ fn Trip.move(edit self, paddle: Vector) {
 
   claim last Rig.advance(_, hand, _, _, _) returned _ and identical(hand, @canoe.hand())
 
+  // No push can be passed off as paddling or as wind, or be given before those two steps.
+  claim before Canoe.advance(boat, stroke, _, _) {
+    identical(boat, old @canoe) and identical(stroke, paddle)
+  }
+
+  claim before Rig.advance(rig, _, wind, _, _) {
+    identical(rig, old @rig) and identical(wind, old @wind)
+  }
+
   away = @rig.lure.body.position - @canoe.body.position
   @canoe.advance(paddle, @rig.kite_line().pull(@canoe.hand(), @rig.kite), @reef)
   @rig.advance(@canoe.hand(), @wind, @time, fish_thrust: @fight?.thrust(away, @time))
