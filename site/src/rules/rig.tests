@@ -56,6 +56,23 @@ test "a move arrives late at the kite, and later at the lure" {
   expect 1s < kite_delay < lure_delay < 8s
 }
 
+// With less than 15.5 m out, the reel takes in the lure line, and this isn't so.
+test "so does a move of the reel" {
+  (line_out, reel) = (each(20.0, 39.0, 55.0), each(Reel.haul_in, Reel.let_out))
+  var still = Flight(line_out), moving = Flight(line_out)
+  var reel_delay = 0s, kite_delay = 0s, lure_delay = 0s
+  for _ in 0..40 {
+    still.run(100ms)
+    moving.run(100ms, reel: reel)
+    (before, after) = (still.rig, moving.rig)
+    if (after.line_out - before.line_out).abs() < 2.0 { reel_delay += 100ms }
+    if after.kite.position.distance_to(before.kite.position) < 2.0 { kite_delay += 100ms }
+    if after.lure.body.position.distance_to(before.lure.body.position) < 2.0 { lure_delay += 100ms }
+  }
+
+  expect reel_delay < kite_delay and kite_delay + 1s < lure_delay < 4s
+}
+
 // What one tick adds to the velocities of the kite and the lure in still air, with the hand and the
 // lure this far from the kite. The kite line is 20 m long, and the lure line 11 m.
 fn tug(kite: Vector, to_hand: Vector, to_lure: Vector, has_fish: Bool = false) -> (Vector, Vector) {
