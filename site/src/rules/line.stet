@@ -45,14 +45,18 @@ spec fn keeps_up(pulled: F64, unpulled: F64, pull: F64) -> Bool {
   (if pull >= 0.0 { not (pulled < unpulled) }) and (if pull <= 0.0 { not (pulled > unpulled) })
 }
 
+spec fn Line.is_ordinary(self) -> Bool {
+  1.0 <= @length <= 100.0 and 1.0 <= @stiffness <= 100.0 and 0.0 <= @damping <= 100.0
+}
+
 pub fn Line.tension(self, distance: F64, parting_speed: F64) -> F64 {
   claim result >= 0.0
   claim if distance <= @length { result == 0.0 }
 
   // A stretched line does pull, unless its ends are already closing.
-  spec is_ordinary =
-    1.0 <= @length <= 100.0 and 1.0 <= @stiffness <= 100.0 and 0.0 <= @damping <= 100.0
-  claim if is_ordinary and @length + 0.01 <= distance <= 1000.0 and 0.0 <= parting_speed <= 1000.0 {
+  claim if @is_ordinary()
+      and @length + 0.01 <= distance <= 1000.0
+      and 0.0 <= parting_speed <= 1000.0 {
     result > 0.0
   }
 
@@ -60,7 +64,7 @@ pub fn Line.tension(self, distance: F64, parting_speed: F64) -> F64 {
 
   // When the ends close quickly, the damping outweighs the stretch. A spring would push then.
   spring = (distance - @length) * @stiffness + parting_speed * @damping
-  prove if is_ordinary and @length + 0.01 <= distance <= 1000.0 {
+  prove if @is_ordinary() and @length + 0.01 <= distance <= 1000.0 {
     (distance - @length) * @stiffness >= 0.005
   }
 
@@ -82,6 +86,15 @@ pub spec fn Line.could_give(self, force: Vector, near: Vector, far: Vector) -> B
 // The force on the `near` end of the line.
 pub fn Line.pull(self, near: Body, far: Body) -> Vector {
   claim @could_give(result, near.position, far.position)
+
+  // A stretched line does give a force, unless its ends are already closing.
+  spec gap = far.position - near.position
+  spec parting = (far.velocity - near.velocity).dot(gap) / gap.length()
+  claim if @is_ordinary()
+      and @length + 0.01 <= gap.length() <= 1000.0
+      and 0.0 <= parting <= 1000.0 {
+    result != Vector {}
+  }
 
   span = far.position - near.position
   distance = span.length()
