@@ -45,8 +45,8 @@ spec fn keeps_up(pulled: F64, unpulled: F64, pull: F64) -> Bool {
   (if pull >= 0.0 { not (pulled < unpulled) }) and (if pull <= 0.0 { not (pulled > unpulled) })
 }
 
-spec fn Line.is_ordinary(self) -> Bool {
-  1.0 <= @length <= 100.0 and 1.0 <= @stiffness <= 100.0 and 0.0 <= @damping <= 100.0
+pub spec fn Line.is_ordinary(self) -> Bool {
+  1.0 <= @length <= 100.0 and 0.1 <= @stiffness <= 100.0 and 0.0 <= @damping <= 100.0
 }
 
 pub fn Line.tension(self, distance: F64, parting_speed: F64) -> F64 {
@@ -65,7 +65,7 @@ pub fn Line.tension(self, distance: F64, parting_speed: F64) -> F64 {
   // When the ends close quickly, the damping outweighs the stretch. A spring would push then.
   spring = (distance - @length) * @stiffness + parting_speed * @damping
   prove if @is_ordinary() and @length + 0.01 <= distance <= 1000.0 {
-    (distance - @length) * @stiffness >= 0.005
+    (distance - @length) * @stiffness >= 0.0005
   }
 
   if spring > 0.0 { spring } else { 0.0 }

@@ -47,11 +47,15 @@ pub fn Rig.new(hand: Vector, wind: Wind, line_out: F64) -> Rig {
 
 // A longer line is springier, so it passes a move on more slowly.
 pub fn Rig.kite_line(self) -> Line {
+  claim if least_line <= @line_out <= most_line { result.is_ordinary() }
+
   length = max(@line_out - lure_line_length, shortest_kite_line)
   Line { length, stiffness: 140.0 / length, damping: 1.0 }
 }
 
 pub fn Rig.lure_line(self) -> Line {
+  claim if least_line <= @line_out <= most_line { result.is_ordinary() }
+
   length = @line_out - @kite_line().length
   Line { length, stiffness: 1.9 / length, damping: 0.02 }
 }
