@@ -21,6 +21,11 @@ pub var waters = reefs.all[0]
 pub var trip = Trip(reefs.all[0], 1)
 pub var is_best_yet = false
 
+// The page can be closed after any frame, so a reef's best is never behind the player's catch.
+tested claim if @phase != :ashore {
+  bests.grams_at(@trip.reef.name) >= @trip.shoal.grams_landed()
+}
+
 pub fn go_ashore(chosen: Reef) {
   @waters = chosen
   @trip = Trip(chosen, 1)
@@ -76,6 +81,9 @@ fn play(ticks: Int) {
 }
 
 fn demonstrate(ticks: Int) {
+  // The pilot's fish aren't the player's.
+  claim never uses bests.offer
+
   for _ in 0..ticks { @trip.advance(pilot.steer(@trip)) }
   if @trip.ending is not none { @trip = Trip(@waters, 1) }
 }
