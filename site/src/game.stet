@@ -19,7 +19,10 @@ pub type Phase = ashore | fishing | paused | home
 pub var phase = Phase.ashore
 pub var waters = reefs.all[0]
 pub var trip = Trip(reefs.all[0], 1)
-pub var is_best_yet = false
+
+// The best that this trip has set, unless it was found to have been beaten since.
+var own_best: Int? = none
+pub live is_best_yet = @own_best is not none
 
 // The page can be closed after any frame, so a reef's best is never behind the player's catch.
 tested claim if @phase != :ashore {
@@ -36,6 +39,7 @@ pub fn set_out() {
   sound.wake()
   controls.release_all()
   @trip = Trip(@waters, Random.below(1_000_000))
+  @own_best = none
   @phase = :fishing
 }
 
@@ -53,9 +57,15 @@ pub fn head_home() {
   come_home()
 }
 
+// Since the last landing, another tab may have beaten the catch, or full storage may have room.
 fn come_home() {
-  @is_best_yet = bests.offer(@waters.name, @trip.shoal.grams_landed())
+  offer_catch()
   @phase = :home
+}
+
+fn offer_catch() {
+  grams = @trip.shoal.grams_landed()
+  @own_best = if bests.offer(@waters.name, grams, @own_best) { grams } else { none }
 }
 
 task run_trip {
@@ -74,8 +84,9 @@ task run_trip {
 
 fn play(ticks: Int) {
   input = controls.input_for(@trip)
-  earlier = @trip.time
+  (earlier, landed) = (@trip.time, @trip.shoal.landings.size)
   for _ in 0..ticks { @trip.advance(input) }
+  if @trip.shoal.landings.size > landed { offer_catch() }
   for note in tune.notes_since(@trip, earlier) { sound.play(note) }
   if @trip.ending is not none { come_home() }
 }

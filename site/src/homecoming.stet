@@ -24,6 +24,9 @@ pub view Homecoming(outing: Trip) {
         } else if @best > 0 {
           <p id="best">"Your best here is {words.kilograms(@best)}."</p>
         }
+        if bests.is_unsaved {
+          <p role="alert">"Your bests couldn't be saved on this device."</p>
+        }
         <div class="row">
           <button class="primary" on.click={game.set_out()}>"Fish again"</button>
           <button on.click={game.go_ashore(game.waters)}>"Choose a reef"</button>
