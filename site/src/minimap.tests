@@ -1,0 +1,49 @@
+import test_tabs { BoundingBox, BrowserTab, becomes_true, css, wait }
+import ./helpers { hold, push_off }
+
+with test_tabs
+
+const small_map = css(".minimap")
+
+fn opacity(tab: BrowserTab) -> F64 {
+  style = tab.attribute(small_map, "style") else return 0.92
+  style.replace(";", "").cut(':').1?.trim().to_float() else panic("no opacity")
+}
+
+// Whether the kite's yellow is painted along the west or the south edge of a box.
+fn is_kite_at_edge(tab: BrowserTab, box: BoundingBox) -> Bool {
+  for step in 0..=12 {
+    along = F64(step) / 12.0
+    for (x, y) in [(0.0, along), (along, 1.0)] {
+      color = tab.color_at(css("#sea"), box.x + box.width * x, box.y + box.height * y)
+      if color.r > 240 and color.g > 190 and color.b < 110 { return true }
+    }
+  }
+
+  false
+}
+
+test "the map doesn't hide a kite on a long line, and is as it was once that's hauled in" {
+  set_time_limit(5m)
+  tab = push_off()
+  tab.resize(1280, 800)
+  wait(400ms)
+  (box, solid) = (tab.bounding_box(small_map), opacity(tab))
+  expect solid == 0.92
+
+  hold(tab, "x", 12s)
+  tab.key_down("left")
+  var meetings = 0
+  for _ in 0..20 {
+    wait(400ms)
+    if not is_kite_at_edge(tab, box) { continue }
+    meetings += 1
+    expect opacity(tab) <= 0.15
+  }
+
+  expect meetings > 0
+  tab.key_up("left")
+  tab.key_down("z")
+  expect becomes_true(10s, () => helpers.number_in(tab, "#line-out") <= 30.0)
+  expect opacity(tab) == solid and tab.bounding_box(small_map) == box
+}
