@@ -6,7 +6,6 @@
   border: 3px solid var(--paper);
   border-radius: 0.6rem;
   box-shadow: 0 0.2rem 0.8rem rgb(4 30 48 / 0.35);
-  opacity: 0.92;
   pointer-events: none;
 }
 

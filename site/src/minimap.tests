@@ -6,7 +6,7 @@ with test_tabs
 const small_map = css(".minimap")
 
 fn opacity(tab: BrowserTab) -> F64 {
-  style = tab.attribute(small_map, "style") else return 0.92
+  style = tab.attribute(small_map, "style") else panic("no style")
   style.replace(";", "").cut(':').1?.trim().to_float() else panic("no opacity")
 }
 

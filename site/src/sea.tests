@@ -1,4 +1,5 @@
 import test_tabs { BrowserTab, TestColor, css, open_blank_tab, open_tab, wait }
+import ./draw/tackle
 import ./rules/pilot
 import ./rules/reefs
 import ./rules/trip { Trip }
@@ -121,4 +122,17 @@ test "the ring of ripples and the edge of a pool are painted at their true sizes
 
   // The kite line crosses the ring, and the edge is dashed.
   expect on_ring >= 23 and on_edge >= 8
+}
+
+// The small map goes by these discs.
+test "the kite's streamer is painted where its cover says" {
+  set_time_limit(5m)
+  (tab, outing) = first_cast()
+  (kite, scale) = (pixel_of(outing, outing.fix().kite), Camera(outing, 1280.0, 800.0).scale)
+  tail = tackle.kite_cover(outing).filter(part => part.center.length() > 3.2)
+  expect tail.size >= 5
+  for part in tail {
+    color = paint_at(tab, kite + part.center * scale)
+    expect color.r > 230 and color.g < 130 and color.b < 110
+  }
 }

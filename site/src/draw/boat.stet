@@ -4,6 +4,9 @@ import math { tau }
 import ../rules/canoe { Canoe }
 import ./brush { Pen, fill, foam, leaf, point, spot, stroke, trace_path }
 
+// How far the hull's paint reaches from the canoe's place, in meters.
+pub const reach = 4.6
+
 pub fn paint_disturbance(pen: Pen, boat: Canoe, seconds: F64) {
   middle = boat.body.position
   spot(pen, middle, boat.noise, "rgb(255 236 220 / 0.12)")

@@ -60,9 +60,11 @@ fn paint_landing(pen: Pen, lens: Camera, outing: Trip) {
   }
 }
 
+pub fn painted_length(one: Fish) -> F64 { 2.4 + F64(one.grams).cbrt() * 0.24 }
+
 // The fish is 1 long before it's scaled, with the tip of its beak at the origin.
 fn paint_fish(pen: Pen, one: Fish, facing: Vector, beat: F64) {
-  length = 2.4 + F64(one.grams).cbrt() * 0.24
+  length = painted_length(one)
   wag = (beat + one.phase).sin() * 0.045
   pen.rotate(point(facing.x, facing.y * camera.squash).angle())
   pen.scale(length, length * 1.35)

@@ -1,10 +1,14 @@
 // The kite, the lure, the two lines, and the trails that show each following the one before.
 import browser
 import ../rules/line { Line }
+import ../rules/reef { Disc }
 import ../rules/trip { Fix, Trip }
 import ../rules/vector { Vector, polar, up }
 import ./brush { Pen, fill, foam, leaf, point, spot, stroke, trace_path }
 import ./camera { Camera }
+
+// How far the lure's paint reaches from its place, in meters.
+pub const lure_reach = 1.0
 
 const trail_fixes = 28
 const shadow = "rgb(4 36 60 / 0.3)"
@@ -42,9 +46,20 @@ pub fn paint(pen: Pen, lens: Camera, outing: Trip) {
     brush.upright(pen, lens, now.lure, () => paint_lure(pen, now, seconds))
   }
 
-  toward_canoe = (now.canoe - now.kite).direction()
-  tilt = toward_canoe.x * 0.55 + outing.rig.kite.velocity.y * 0.09
-  brush.upright(pen, lens, now.kite, () => paint_kite(pen, tilt, seconds))
+  brush.upright(pen, lens, now.kite, () => paint_kite(pen, kite_tilt(outing), seconds))
+}
+
+fn kite_tilt(outing: Trip) -> F64 {
+  now = outing.fix()
+  (now.canoe - now.kite).direction().x * 0.55 + outing.rig.kite.velocity.y * 0.09
+}
+
+// Discs that cover the kite and its streamer as they're painted, in meters from its middle.
+pub fn kite_cover(outing: Trip) -> List<Disc> {
+  tilt = kite_tilt(outing)
+  tail = streamer(tilt, outing.time.float_seconds())
+    .map(place => Disc { center: polar(place.angle() + tilt, place.length()), radius: 0.3 })
+  tail + [Disc { center: Vector {}, radius: 3.2 }]
 }
 
 // A line sags by its slack, as far as the water, and is fainter while it isn't pulling.
@@ -76,14 +91,7 @@ fn paint_lure(pen: Pen, now: Fix, seconds: F64) {
 // The kite is sewn from sago leaves, with a streamer at its foot.
 fn paint_kite(pen: Pen, tilt: F64, seconds: F64) {
   pen.rotate(tilt)
-  trace_path(pen, List.filled_by(14, i => {
-    along = F64(i) * 0.3
-    point(
-      along * (0.16 * (along * 2.4 - seconds * 9.0).sin() - tilt * along * 0.4),
-      2.2 + along * 0.6,
-    )
-  }))
-
+  trace_path(pen, streamer(tilt, seconds))
   stroke(pen, "#ff6b4a", 0.22)
 
   leaf(pen, point(0.0, -2.8), point(0.0, 2.5), 3.2)
@@ -101,4 +109,14 @@ fn paint_kite(pen: Pen, tilt: F64, seconds: F64) {
 
   trace_path(pen, [point(0.0, -3.1), point(0.0, 2.5)])
   stroke(pen, "#8a5a1c", 0.13)
+}
+
+fn streamer(tilt: F64, seconds: F64) -> List<Vector> {
+  List.filled_by(14, i => {
+    along = F64(i) * 0.3
+    point(
+      along * (0.16 * (along * 2.4 - seconds * 9.0).sin() - tilt * along * 0.4),
+      2.2 + along * 0.6,
+    )
+  })
 }
