@@ -4,6 +4,11 @@ const solid = 0.92
 const faint = 0.15
 const fade_time = 250ms
 
+// It starts to fade when one of them is `near`, in meters, and comes back once all have been `far`
+// for a while. So neither a lure that skips at its edge nor a kite that weaves there makes it
+// flicker.
+const near = 1.0
+const far = 3.5
 const linger = 1s
 
 type Faded = Duration where 0s <= it <= fade_time
@@ -21,8 +26,7 @@ pub fn Fade.opacity(self) -> F64 {
   faint + (solid - faint) * ((fade_time - @faded).float_seconds() / fade_time.float_seconds())
 }
 
-// `gap` is the meters between the map and the nearest of the three, and `elapsed` is a frame's
-// time.
+// Takes one frame. `gap` is the meters between the map and the nearest of the three.
 pub fn Fade.advance(edit self, gap: F64, elapsed: Duration) {
   require elapsed >= 0s
 
@@ -40,5 +44,13 @@ pub fn Fade.advance(edit self, gap: F64, elapsed: Duration) {
   claim if gap >= 3.5 {
     @wait == max(old @wait - elapsed, 0s)
       and if @wait == 0s { @faded == max(old @faded - elapsed, 0s) }
+  }
+
+  is_close = gap < if @wait > 0s { far } else { near }
+  @wait = if is_close { linger } else { max(@wait - elapsed, 0s) }
+  @faded = if gap <= 0.0 {
+    fade_time
+  } else {
+    (@faded + if @wait > 0s { elapsed } else { -elapsed }).clamp(0s, fade_time)
   }
 }

@@ -1,6 +1,8 @@
+import math
 import page { Rect }
 import ./draw/camera { Camera }
 import ./draw/clearance
+import ./rules/pilot
 import ./rules/reefs
 import ./rules/rig { Reel }
 import ./rules/trip { Input, Trip }
@@ -63,4 +65,25 @@ test "however it's played, a map anywhere in any window hides nothing, and doesn
       if fading.opacity() > was { expect outing.time - last_dimmed >= 750ms }
     }
   }
+}
+
+test "a kite that weaves at the map's edge, or a lure that skips there, fades it just once" {
+  (period, swing) = each((5.7, 1.2), (0.8, 3.0))
+  var fading = Fade()
+  for i in 0..1m / frame {
+    was = fading.opacity()
+    fading.advance(2.0 + swing * (F64(i) * 0.05 / period * math.tau).sin(), frame)
+    expect fading.opacity() <= was
+  }
+
+  expect fading.opacity() == 0.15
+}
+
+test "the map gives way to the tail of a fish that has the lure" {
+  var outing = Trip(reefs.all[0], 1)
+  while outing.fight is none { outing.advance(pilot.steer(outing)) }
+  (now, lens) = (outing.fix(), Camera(outing, 1280.0, 800.0))
+  tail = lens.project(now.lure + (now.lure - now.canoe).direction() * 4.0)
+  expect clearance.around(Rect { x: tail.x, y: tail.y, width: 1.0, height: 1.0 }, lens, outing)
+    <= 0.0
 }

@@ -47,3 +47,19 @@ test "the map doesn't hide a kite on a long line, and is as it was once that's h
   expect becomes_true(10s, () => helpers.number_in(tab, "#line-out") <= 30.0)
   expect opacity(tab) == solid and tab.bounding_box(small_map) == box
 }
+
+test "the map gives way to the canoe when the window shrinks onto it, even during a pause" {
+  tab = push_off()
+  if each(false, true) { tab.click("Pause") }
+  wait(400ms)
+  expect opacity(tab) == 0.92
+  tab.resize(200, 200)
+  wait(200ms)
+  expect opacity(tab) == 0.15
+
+  tab.resize(390, 700)
+  wait(800ms)
+  expect opacity(tab) == 0.15
+  wait(600ms)
+  expect opacity(tab) == 0.92
+}
