@@ -104,6 +104,23 @@ test "a stretched kite line draws the canoe toward the kite, and a slack one lea
   expect (trip.canoe.body.velocity - wanted).length() < 1e-6
 }
 
+test "with a fish on, line that's let out goes slack and doesn't lift the kite" {
+  var trip = Trip(lagoon, 3)
+  while trip.fight is none { trip.advance(pilot.steer(trip)) }
+  expect trip.time == 15.24s
+
+  var slack_ticks = 0
+  for _ in 0..300 {
+    trip.advance(Input { paddle: Vector { x: 1.0 }, reel: :let_out })
+    slack = trip.rig.kite_line().slack(trip.canoe.hand().position, trip.rig.kite.position)
+    if slack > 0.0 { slack_ticks += 1 }
+  }
+
+  expect trip.fight is not none
+  expect trip.rig.kite.position.z.is_near(18.54, 0.005)
+  expect slack_ticks == 117
+}
+
 test "nothing strikes at a lure that sinks or flies over the pool" {
   (line_out, meters, gait) = each((30.0, 21.0, Gait.sinking), (50.0, 42.0, Gait.flying))
   var trip = upwind_of(2, line_out, meters: meters)
