@@ -24,6 +24,7 @@ pub fn Body.yield_to(edit self, pull: Vector, mass: F64, other: Vector) {
   proved require 0.1 <= mass <= 100.0
   claim has_yielded(@position, place_after(old self, Vector {}, mass, other), pull)
   claim identical(@position, place_after(old self, pull, mass, other))
+  claim identical(@velocity, old @velocity + (other + pull / mass) * tick.seconds)
 
   @accelerate(other + pull / mass, tick.seconds)
 }

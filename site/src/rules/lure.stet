@@ -58,6 +58,13 @@ pub fn Lure.advance(edit self, pull: Vector, wind: Vector, now: Duration) {
       and pull.z > 0.0
   }
 
+  // It takes one step, in the air or in the water, and only a skip moves it after that.
+  claim before Lure.swing(silk, _, _) { identical(silk.body, old @body) }
+  claim before Lure.wallow(silk, _) { identical(silk.body, old @body) }
+  claim before Lure.skip(silk, _) { has_stepped_to(silk.body) }
+  claim has_stepped_to(@body)
+    or (last Lure.skip(silk, _) returned _ and identical(@body, silk.body))
+
   if @gait == :taken { @gait = :sinking }
   if @body.position.z > 0.0 { @swing(pull, wind) } else { @wallow(pull) }
   @skips.retain(skip => now - skip.time <= memory)
@@ -72,20 +79,41 @@ pub fn Lure.advance(edit self, pull: Vector, wind: Vector, now: Duration) {
   }
 }
 
+spec fn has_stepped_to(body: Body) -> Bool {
+  (any Lure.swing(silk, _, _) returned _ { identical(silk.body, body) })
+    or (any Lure.wallow(silk, _) returned _ { identical(silk.body, body) })
+}
+
 // A fish has the lure, and swims at the surface with this `thrust`.
 pub fn Lure.tow(edit self, pull: Vector, thrust: Vector) {
+  // It takes one step, and is left where that puts it.
+  claim last Body.yield_to(body, _, _, _) returned _ and identical(@body, body)
+  claim Body.yield_to.calls.size == 1
+
   @stop_skipping(:taken)
   @body = Body { position: @body.position.level(), velocity: @body.velocity.level() }
   @body.yield_to(pull.level(), mass, thrust - @body.velocity * water_drag)
 }
 
 fn Lure.swing(edit self, pull: Vector, wind: Vector) {
+  // It takes one step, and is left where that puts it.
+  claim last Body.yield_to(body, _, _, _) returned _ and identical(@body, body)
+  claim Body.yield_to.calls.size == 1
+
   drag = (wind - @body.velocity) * air_drag
   @body.yield_to(pull, mass, drag - up(gravity))
 }
 
 // Silk weighs little in the water, so a slight pull will bring it up.
 fn Lure.wallow(edit self, pull: Vector) {
+  // It takes one step, and is left where that puts it, but no more than 1.5 m deep.
+  claim last Body.yield_to(body, _, _, _) returned _ and identical(@body, Body {
+    ..body,
+    position: Vector { ..body.position, z: max(body.position.z, -1.5) },
+  })
+
+  claim Body.yield_to.calls.size == 1
+
   @body.velocity.z = max(@body.velocity.z, -0.4)
   @body.yield_to(pull, mass, -@body.velocity * water_drag - up(gravity_in_water))
   @body.position.z = max(@body.position.z, -deepest)

@@ -96,6 +96,14 @@ pub fn Rig.advance(edit self, hand: Body, wind: Wind, now: Duration, fish_thrust
     identical(silk, old @lure) and identical(some(given), fish_thrust)
   }
 
+  // Each takes its own step, and nothing moves it afterward, but for the sea stopping the kite.
+  claim last Rig.fly_kite(rig, _, _, _, _) returned _ and identical(@kite, afloat(rig.kite))
+  claim if fish_thrust is none {
+    last Lure.advance(silk, _, _, _) returned _ and identical(@lure, silk)
+  } else {
+    last Lure.tow(silk, _, _) returned _ and identical(@lure, silk)
+  }
+
   air = wind.at(@kite.position, now)
   on_lure = @lure_line().pull(@lure.body, @kite)
   to_hand = @trimmed(@kite_line().pull(@kite, hand), air)
@@ -109,7 +117,18 @@ pub fn Rig.advance(edit self, hand: Body, wind: Wind, now: Duration, fish_thrust
   }
 }
 
+spec fn afloat(kite: Body) -> Body {
+  if kite.position.z >= 0.0 { return kite }
+  Body {
+    position: Vector { ..kite.position, z: 0.0 },
+    velocity: Vector { ..kite.velocity, z: 0.0 },
+  }
+}
+
 fn Rig.fly_kite(edit self, to_hand: Vector, to_lure: Vector, air: Vector, now: Duration) {
+  claim before Body.yield_to(body, _, _, _) { identical(body, old @kite) }
+  claim last Body.yield_to(body, _, _, _) returned _ and identical(@kite, body)
+
   @kite.yield_to(to_hand + to_lure, 1.0, air_force(@kite, air, now) - up(kite_weight))
 }
 

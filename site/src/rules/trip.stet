@@ -48,6 +48,10 @@ pub type Trip {
     0 <= fight.fish < @shoal.fish.size and fight.species == @shoal.fish[fight.fish].species
   }
   claim every i, one in @shoal.fish { (one.state == :hooked) == (@fight?.fish == i) }
+  // Only a tick moves the canoe, the kite or the lure.
+  claim every pub method except [advance] {
+    identical(@canoe, old @canoe) and identical(@rig, old @rig)
+  }
 
 // The seed sets the gusts and the weights of the fish.
 pub fn Trip.new(reef: Reef, seed: Int) -> Trip {
@@ -144,6 +148,20 @@ pub fn Trip.advance(edit self, input: Input) {
         @ending is none
           or (@ending == :fished_out and every one in @shoal.fish { one.state is :landed | :gone })
       }
+  }
+
+  // The canoe and the rig each step from where they were, and are left where that puts them.
+  claim before Canoe.advance(boat, _, _, _) { identical(boat, old @canoe) }
+  claim before Rig.advance(tackle, _, _, _, _) {
+    identical(tackle.kite, old @rig.kite) and identical(tackle.lure, old @rig.lure)
+  }
+
+  claim if is_under_way {
+    last Canoe.advance(boat, _, _, _) returned _ and identical(@canoe, boat)
+  }
+
+  claim if is_under_way {
+    last Rig.advance(tackle, _, _, _, _) returned _ and identical(@rig, tackle)
   }
 
   if @ending is not none { return }
