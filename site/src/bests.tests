@@ -45,6 +45,23 @@ test "a landed fish counts toward its reef's best, though a reload abandons the 
   expect tab.is_visible("Push off") and tab.browser_messages().is_empty()
 }
 
+test "each fish adds to the best, and the trip that set it is praised" {
+  set_time_limit(5m)
+  tab = open_tiny_game()
+  tab.click("Push off")
+  hook_a_keeltail(tab)
+  _ = haul_it_in(tab)
+  tab.key_down("x")
+  expect becomes_true(10s, () => helpers.number_in(tab, "#line-out") >= 38.0)
+  tab.key_up("x")
+  expect becomes_true(1m, () => text_of(tab, ".advice").starts_with("Keeltail on!"))
+  _ = haul_it_in(tab)
+  expect text_of(tab, "#catch") == "1.0 kg 2 of 9 fish"
+  expect tab.stored(:local, "bests") == `{"grams_by_reef":{"Home Lagoon":1000}}`
+  head_home(tab)
+  expect text_of(tab, "#best") == "Your best catch here yet!"
+}
+
 test "a catch that's lighter than the best, or only equals it, doesn't set it" {
   set_time_limit(5m)
   (grams, best) = each((9100, "9.1 kg"), (500, "0.5 kg"))
