@@ -92,6 +92,18 @@ test "neither the pilot's catch nor a fish on the line counts" {
   expect bests_after_reload(tab) == no_bests
 }
 
+test "a catch is saved again if it's lost to damage, or to another tab's save, during the trip" {
+  set_time_limit(5m)
+  tab = open_tiny_game()
+  tab.click("Push off")
+  hook_a_keeltail(tab)
+  weight = haul_it_in(tab)
+  tab.store(:local, "bests", `{"grams_by_reef":{"Home Lagoon":"a lot`)
+  tab.click("Pause")
+  tab.store(:local, "bests", `{"grams_by_reef":{"The Braids":9100}}`)
+  expect bests_after_reload(tab) == ["Best: {weight}", "Best: 9.1 kg", "No catch yet"]
+}
+
 test "a failed save is told of once the trip is over, and is made when there's room" {
   set_time_limit(5m)
   tab = open_tiny_game()
