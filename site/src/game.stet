@@ -68,6 +68,13 @@ fn offer_catch() {
   @own_best = if bests.offer(@waters.name, grams, @own_best) { grams } else { none }
 }
 
+// What was saved can be damaged, or lost to another tab that saves at the same moment.
+task restore_catch {
+  run while @phase != :ashore and bests.grams_at(@waters.name) < @trip.shoal.grams_landed()
+
+  offer_catch()
+}
+
 task run_trip {
   run while @phase is :ashore | :fishing
 
