@@ -66,7 +66,9 @@ fn for_chase(one: Fish, outing: Trip) -> Advice {
 fn for_search(pool: Pool, outing: Trip) -> Text {
   now = outing.fix()
   way = words.compass(pool.water.center - now.lure)
-  if pool.water.gap_to(now.canoe) > 45.0 { return "The nearest fish are {way}, in {pool.name}." }
+  if pool.water.gap_to(now.canoe) > 45.0 {
+    return "The nearest fish are {way} of the lure, in {pool.name}."
+  }
 
   // Just after a landing, the lure may skip or fly right beside the canoe, where it's no use.
   if outing.rig.line_out < 26.0 { return "Let out line, to carry the lure far from the canoe." }

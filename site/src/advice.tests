@@ -31,7 +31,7 @@ test "a first fish is talked through from start to finish" {
 
 test "a player who heads for a pool is warned before it's too late" {
   said = heard(2, 14s, _ => Input { paddle: Vector { x: 1.0, y: 0.25 } })
-  expect said[0] == "The nearest fish are east, in The Doorstep."
+  expect said[0] == "The nearest fish are east of the lure, in The Doorstep."
   expect said.filter(text => text.contains("ripples")) == [
     "Keep back! Your ripples are close to The Doorstep.",
     "Your ripples reached The Doorstep. Its fish have fled.",
