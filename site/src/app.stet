@@ -26,7 +26,7 @@ view Page() {
 
 fn press_key(event: KeyEvent) {
   if game.phase != :fishing { return }
-  if event.key.lower_ascii() is "escape" | "p" and not (event.repeat or event.ctrl or event.meta) {
+  if is_pause_key(event) {
     // Otherwise this same Escape would close the dialog that it opens.
     event.prevent_default()
     game.pause()
@@ -35,9 +35,18 @@ fn press_key(event: KeyEvent) {
   }
 }
 
-// The Escape that opened the pause would close it again as soon as it repeated.
-fn ignore_held_escape(event: KeyEvent) {
-  if event.repeat and event.key == "Escape" { event.prevent_default() }
+// A key that's held counts only once.
+fn is_pause_key(event: KeyEvent) -> Bool {
+  event.key.lower_ascii() is "escape" | "p" and not (event.repeat or event.ctrl or event.meta)
+}
+
+// The dialog hears Escape by itself, so the one that opened it would close it as soon as it repeated.
+fn press_key_in_pause(event: KeyEvent) {
+  if event.key == "Escape" {
+    if event.repeat { event.prevent_default() }
+  } else if is_pause_key(event) {
+    game.resume()
+  }
 }
 
 view Paused() {
@@ -45,7 +54,7 @@ view Paused() {
     aria-label="Paused"
     class="paper"
     on.close={game.resume()}
-    on.keydown={ignore_held_escape(event)}
+    on.keydown={press_key_in_pause(event)}
   >
     <h2>"Paused"</h2>
     <Instructions/>

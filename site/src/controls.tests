@@ -53,10 +53,19 @@ test "a pause stops the trip, and forgets the keys that were held" {
   expect paid_out(tab) == -11.0
 }
 
-test "P pauses, even with Caps Lock on" {
-  tab = push_off()
-  tab.press(each("p", "P"))
+test "P pauses and ends the pause, even with Caps Lock on" {
+  (tab, key) = (push_off(), each("p", "P"))
+  tab.press(key)
   expect tab.is_visible("Keep fishing")
+  tab.press("ctrl+p")
+  expect tab.is_visible("Keep fishing")
+
+  // A click on the dialog's words takes the focus from its button.
+  tab.click(css(".field-guide"))
+  tab.press(key)
+  expect not tab.is_visible("Keep fishing")
+  tab.key_down("z")
+  expect paid_out(tab) == -11.0
 }
 
 test "an Escape that's held a little too long still pauses" {
@@ -77,7 +86,7 @@ fn lean_on(tab: BrowserTab, key: Str, repeats: Int) {
 test "each key that pauses or resumes does so once, however long it's held" {
   set_time_limit(5m)
   (pause, resume) =
-    each(("escape", "escape"), ("p", "enter"), ("enter", "enter"), ("space", "space"))
+    each(("escape", "escape"), ("p", "p"), ("p", "enter"), ("enter", "enter"), ("space", "space"))
   tab = push_off()
   for repeats in 0..=3 {
     tab.focus("Pause")
