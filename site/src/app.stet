@@ -6,10 +6,12 @@ import ./game
 import ./homecoming { Homecoming }
 import ./rules/lure
 import ./rules/species { Species }
+import ./script { Script, Unscripted }
 import ./sea { Sea }
 import ./shore { Instructions, Shore }
 import ./sound { BrowserSpeaker, Speaker }
 
+with Script = Unscripted {}
 with Speaker = BrowserSpeaker {}
 
 view Page() {

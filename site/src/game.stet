@@ -6,6 +6,7 @@ import ./rules/reef { Reef }
 import ./rules/reefs
 import ./rules/tick
 import ./rules/trip { Trip }
+import ./script { Script }
 import ./sound
 import ./tune
 
@@ -38,7 +39,7 @@ pub fn go_ashore(chosen: Reef) {
 pub fn set_out() {
   sound.wake()
   controls.release_all()
-  @trip = Trip(@waters, Random.below(1_000_000))
+  @trip = Trip(@waters, Script.seed())
   @own_best = none
   @phase = :fishing
 }
@@ -90,9 +91,8 @@ task run_trip {
 }
 
 fn play(ticks: Int) {
-  input = controls.input_for(@trip)
   (earlier, landed) = (@trip.time, @trip.shoal.landings.size)
-  for _ in 0..ticks { @trip.advance(input) }
+  for input in Script.moves(controls.input_for(@trip), earlier, ticks) { @trip.advance(input) }
   if @trip.shoal.landings.size > landed { offer_catch() }
   for note in tune.notes_since(@trip, earlier) { sound.play(note) }
   if @trip.ending is not none { come_home() }

@@ -1,5 +1,10 @@
 import test_tabs { BrowserTab, becomes_true, css, open_blank_tab, wait }
+import ./rules/pilot
+import ./rules/reefs
+import ./rules/tick
+import ./rules/trip { Input, Trip }
 import ./rules/vector { Vector }
+import ./script { Script }
 
 // A small window and few frames make a long trip quick to test.
 pub fn open_game() -> BrowserTab {
@@ -72,4 +77,28 @@ pub fn land_a_keeltail(tab: BrowserTab) -> Text {
 pub fn head_home(tab: BrowserTab) {
   tab.click("Pause")
   tab.click("Head home")
+}
+
+// Makes these moves, one at each tick of any trip, and then touches nothing.
+pub data Scripted { inputs: List<Input> = [], next_seed: Int = 3 }
+
+pub Scripted is Script {
+  fn seed(self) -> Int { @next_seed }
+
+  fn moves(self, _held: Input, from: Duration, ticks: Int) -> List<Input> {
+    List.filled_by(ticks, i => @inputs.get(from / tick.length + i) else Input {})
+  }
+}
+
+// Fishes Home Lagoon with seed 3, touching nothing for a while and then making the pilot's moves.
+// With no delay, that's "trip A".
+pub fn piloted(delay: Duration = 0s, until: Duration = 6m) -> (Trip, List<Input>) {
+  var outing = Trip(reefs.all[0], 3), inputs = List<Input>()
+  while outing.ending is none and outing.time < until {
+    input = if outing.time < delay { Input {} } else { pilot.steer(outing) }
+    outing.advance(input)
+    inputs.push(input)
+  }
+
+  (outing, inputs)
 }
