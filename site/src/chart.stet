@@ -3,28 +3,30 @@ import extra/zoomable { Zoomable }
 import ./map { ReefMap }
 import ./rules/logbook { Traveler }
 import ./rules/lure { Gait }
-import ./rules/trip { Fix, Trip }
+import ./rules/record { Record }
+import ./rules/reef { Reef }
+import ./rules/trip { Fix }
 import ./words
 
-pub view Chart(outing: Trip) {
+pub view Chart(waters: Reef, outing: Record) {
   var moment: Int = outing.track.size - 1
   live now = outing.track[@moment]
 
   <figure>
     <Zoomable label="Chart">
       <ReefMap
-        waters={outing.reef}
+        waters={waters}
         label="The paths of the canoe, the kite and the lure"
         bounds={logbook.bounds_for(outing.track)}
       >
-        <WindRose angle={outing.wind.angle}/>
+        <WindRose angle={waters.wind.angle}/>
         for traveler in Traveler.all {
           <polyline
             class="path of-{traveler.name}"
             points={map.points(traveler.path(outing.track))}
           />
         }
-        <PoolNames outing={outing}/>
+        <PoolNames waters={waters} outing={outing}/>
         <Landings outing={outing}/>
         <polyline class="lines" points={map.points([@now.canoe, @now.kite, @now.lure])}/>
         for traveler in Traveler.all {
@@ -68,18 +70,18 @@ view WindRose(angle: F64) {
   </g>
 }
 
-view PoolNames(outing: Trip) {
-  for i, pool in outing.reef.pools key i {
+view PoolNames(waters: Reef, outing: Record) {
+  for i, pool in waters.pools key i {
     middle = pool.water.center
     <text x={middle.x} y={middle.y + pool.water.radius + 5.0}>{pool.name}</text>
-    if outing.was_scared(i) {
+    if outing.scared.has(i) {
       <text class="scared" x={middle.x} y={middle.y + 1.5}>"scared"</text>
     }
   }
 }
 
-view Landings(outing: Trip) {
-  for i, place in logbook.number_places(outing.shoal.landings, outing.events) key i {
+view Landings(outing: Record) {
+  for i, place in logbook.number_places(outing.prizes.map(prize => prize.struck_at)) key i {
     <g class="strike">
       <circle cx={place.x} cy={place.y} r={logbook.number_radius}/>
       <text x={place.x} y={place.y + 1.4}>"{i + 1}"</text>

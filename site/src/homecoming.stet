@@ -2,37 +2,47 @@
 import ./bests
 import ./chart { Chart }
 import ./game
-import ./rules/shoal { Shoal }
+import ./rules/record { Record }
+import ./rules/reef { Reef }
 import ./rules/trip { Trip }
 import ./words
 
 pub view Homecoming(outing: Trip) {
   live best = bests.grams_at(outing.reef.name)
 
+  <Account heading={headline(outing)} waters={outing.reef} outing={Record(outing)}>
+    if game.is_best_yet {
+      <p id="best">"Your best catch here yet!"</p>
+    } else if @best > 0 {
+      <p id="best">"Your best here is {words.kilograms(@best)}."</p>
+    }
+    if bests.is_unsaved {
+      <p role="alert">"Your bests couldn't be saved on this device."</p>
+    }
+    <div class="row">
+      <button class="primary" on.click={game.set_out()}>"Fish again"</button>
+      <button on.click={game.go_ashore(game.waters)}>"Choose a reef"</button>
+    </div>
+  </Account>
+}
+
+// `children` go below the catch.
+view Account(heading: Str, waters: Reef, outing: Record, children: view()) {
   <div class="homecoming">
     <section class="paper">
       <div class="account">
         <hgroup>
           // The focus isn't put on a button, since the player may still be pressing keys.
-          <h1 tabindex="-1" autofocus>{headline(outing)}</h1>
-          <p id="outline">"{outing.reef.name}, {words.clock(outing.time)} on the water"</p>
+          <h1 tabindex="-1" autofocus>{heading}</h1>
+          <p id="outline">"{waters.name}, {words.clock(outing.length())} on the water"</p>
         </hgroup>
-        <Catch stock={outing.shoal}/>
-        <p id="misses">{misses(outing)}</p>
-        if game.is_best_yet {
-          <p id="best">"Your best catch here yet!"</p>
-        } else if @best > 0 {
-          <p id="best">"Your best here is {words.kilograms(@best)}."</p>
-        }
-        if bests.is_unsaved {
-          <p role="alert">"Your bests couldn't be saved on this device."</p>
-        }
-        <div class="row">
-          <button class="primary" on.click={game.set_out()}>"Fish again"</button>
-          <button on.click={game.go_ashore(game.waters)}>"Choose a reef"</button>
-        </div>
+        <Catch outing={outing} stock={waters.pools.sum(pool => pool.fish.size)}/>
+        <p id="misses">
+          "{outing.scared.size.with_noun("pool", "pools")} scared, {outing.escapes} fish torn free"
+        </p>
+        children()
       </div>
-      <Chart outing={outing}/>
+      <Chart waters={waters} outing={outing}/>
     </section>
   </div>
 }
@@ -46,25 +56,18 @@ fn headline(outing: Trip) -> Str {
   }
 }
 
-fn misses(outing: Trip) -> Text {
-  escapes = outing.events.count(event => event.what is :escape(_))
-  scares = outing.events.count(event => event.what is :scare(_))
-  "{scares.with_noun("pool", "pools")} scared, {escapes} fish torn free"
-}
-
-view Catch(stock: Shoal) {
+view Catch(outing: Record, stock: Int) {
   <p id="total">
-    <strong>{words.kilograms(stock.grams_landed())}</strong>
-    " {stock.landings.size} of {stock.fish.size} fish"
+    <strong>{words.kilograms(outing.grams())}</strong>
+    " {outing.prizes.size} of {stock} fish"
   </p>
-  if stock.landings.is_empty() {
+  if outing.prizes.is_empty() {
     <p>
       "No fish today. Rest about 35 m upwind of a pool, and let out line until the lure skips in it."
     </p>
   }
   <ol id="landed">
-    for i, landing in stock.landings key landing.fish {
-      one = stock.fish[landing.fish]
+    for i, one in outing.prizes key i {
       <li>
         <b>"{i + 1}"</b>
         <span>{one.species.title}</span>

@@ -1,8 +1,7 @@
 // What's worked out from a trip's track, for the chart.
 import ./lure { Gait }
 import ./reef { Bounds }
-import ./shoal { Landing }
-import ./trip { Event, Fix }
+import ./trip { Fix }
 import ./vector { Vector, polar }
 
 pub table Traveler | title: Str {
@@ -61,14 +60,9 @@ spec fn is_within(inner: Bounds, outer: Bounds) -> Bool {
 pub const number_radius = 3.0
 
 // Each number goes where its fish struck, or as near as it can without covering an earlier one.
-pub fn number_places(landings: [Landing], events: [Event]) -> List<Vector> {
+pub fn number_places(strikes: [Vector]) -> List<Vector> {
   var places = List<Vector>()
-  for landing in landings {
-    strike = events.first_where(event => event.what == :strike(landing.fish))
-      else panic("a fish strikes before it's landed")
-    places.push(clear_place(strike.place, places))
-  }
-
+  for strike in strikes { places.push(clear_place(strike, places)) }
   places
 }
 

@@ -1,4 +1,5 @@
 import ./pilot
+import ./record { Record }
 import ./reefs
 import ./trip { Trip }
 
@@ -29,7 +30,7 @@ test "the chart is only as much larger than the reef as the paths need" {
 test "two fish from one pool each have a number that can be read" {
   var outing = Trip(reefs.all[0], 5)
   while outing.shoal.landings.size < 2 { outing.advance(pilot.steer(outing)) }
-  places = number_places(outing.shoal.landings, outing.events)
+  places = number_places(Record(outing).prizes.map(prize => prize.struck_at))
   expect places[0].distance_to(places[1]) >= 6.0
 }
 
@@ -38,8 +39,7 @@ test "wherever the fish struck, no number covers another, and none moves unless 
   spots: [(i8, i8); 9],
 ) {
   strikes = spots.map(((x, y)) => Vector { x: F64(x), y: F64(y) } / 12.0)
-  events = List.filled_by(9, i => Event { what: :strike(8 - i), place: strikes[i], time: 1m })
-  places = number_places(List.filled_by(9, i => Landing { fish: 8 - i, time: 2m }), events)
+  places = number_places(strikes)
   expect places.size == 9
   for i, place in places {
     expect places[..i].all(earlier => earlier.distance_to(place) >= 6.0)

@@ -33,6 +33,7 @@ pub type Ending = sunset | fished_out | went_home
 
 pub type Trip {
   pub readonly reef: Reef,
+  pub readonly seed: Int,
   pub readonly wind: Wind,
   pub readonly canoe: Canoe,
   pub readonly rig: Rig,
@@ -58,7 +59,7 @@ pub fn Trip.new(reef: Reef, seed: Int) -> Trip {
   wind = Wind { ..reef.wind, head_start: F64(seed % 1000) }
   canoe = Canoe(reef)
   rig = Rig(canoe.hand().position, wind, first_line_out)
-  var trip = Trip { reef, wind, canoe, rig, shoal: Shoal(reef, seed) }
+  var trip = Trip { reef, seed, wind, canoe, rig, shoal: Shoal(reef, seed) }
   trip.track.push(trip.fix())
   trip
 }
@@ -74,8 +75,6 @@ pub fn Trip.fix(self) -> Fix {
 }
 
 pub fn Trip.lure_distance(self) -> F64 { @canoe.body.position.distance_to(@rig.lure.body.position) }
-
-pub fn Trip.was_scared(self, pool: Int) -> Bool { @events.any(event => event.what == :scare(pool)) }
 
 pub fn Trip.events_after(self, time: Duration) -> [Event] {
   @events[@events.partition_point(event => event.time <= time)..]

@@ -2,6 +2,8 @@ import ./pilot
 import ./reefs
 import ./vector { polar }
 
+fn Trip.was_scared(self, pool: Int) -> Bool { @events.any(event => event.what == :scare(pool)) }
+
 const lagoon = reefs.all[0]
 
 fn Trip.run(edit self, time: Duration, input: Input = Input {}) {
