@@ -19,16 +19,17 @@ input { width: 100%; margin: 0 }
 text {
   fill: var(--ink);
   stroke: #f3ecd3;
-  stroke-width: 1;
+  stroke-width: 0.21em;
   stroke-linejoin: round;
   paint-order: stroke;
-  font: italic 4.8px var(--font-heading);
+  font-family: var(--font-heading);
+  font-style: italic;
   text-anchor: middle;
 }
 
-.scared { fill: var(--rust); font-weight: 700 }
+.scared text { fill: var(--rust); font-weight: 700 }
 .strike circle { fill: var(--ink); stroke: white; stroke-width: 0.4 }
-.strike text { fill: white; stroke: none; font: 700 4px var(--font-sans) }
+.strike text { fill: white; stroke: none; font-family: var(--font-sans); font-style: normal; font-weight: 700 }
 .rose circle { fill: none; stroke: var(--ink); stroke-width: 0.3 }
 .rose path { fill: var(--ink) }
 

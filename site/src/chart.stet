@@ -1,33 +1,39 @@
 // The chart of all three paths, with a slider that goes back over the trip.
-import extra/zoomable { Zoomable }
+import page
+import extra/zoomable { Zoom, Zoomable }
 import ./map { ReefMap }
+import ./rules/lettering { Label }
 import ./rules/logbook { Traveler }
 import ./rules/lure { Gait }
 import ./rules/record { Record }
 import ./rules/reef { Reef }
 import ./rules/trip { Fix }
+import ./rules/vector { Vector }
 import ./words
 
 pub view Chart(waters: Reef, outing: Record) {
   var moment: Int = outing.track.size - 1
+  var zoom = Zoom()
+  var pixels = 0.0
   live now = outing.track[@moment]
+  live edges = logbook.bounds_for(outing.track)
+  live size = lettering.size_for(@edges, @pixels * @zoom.scale)
 
-  <figure>
-    <Zoomable label="Chart">
+  <figure on.mount={await page.watch_rect("figure", box => @pixels = box?.width else 0.0)}>
+    <Zoomable label="Chart" zoom={edit @zoom}>
       <ReefMap
         waters={waters}
         label="The paths of the canoe, the kite and the lure"
-        bounds={logbook.bounds_for(outing.track)}
+        bounds={@edges}
       >
-        <WindRose angle={waters.wind.angle}/>
+        <WindRose angle={waters.wind.angle} size={@size}/>
         for traveler in Traveler.all {
           <polyline
             class="path of-{traveler.name}"
             points={map.points(traveler.path(outing.track))}
           />
         }
-        <PoolNames waters={waters} outing={outing}/>
-        <Landings outing={outing}/>
+        <Labels labels={lettering.labels(waters.pools, outing, @edges, @size)} size={@size}/>
         <polyline class="lines" points={map.points([@now.canoe, @now.kite, @now.lure])}/>
         for traveler in Traveler.all {
           place = traveler.place(@now)
@@ -62,31 +68,33 @@ pub view Chart(waters: Reef, outing: Record) {
   </figure>
 }
 
-view WindRose(angle: F64) {
+view WindRose(angle: F64, size: F64) {
   <g class="rose" transform="translate(-146 -92)">
     <circle r="9"/>
     <path d="M12,0 L-8,-4 L-4,0 L-8,4 Z" transform="rotate({angle.to_degrees()})"/>
-    <text y="16">"wind"</text>
+    <Word text="wind" place={Vector { y: 11.0 + 3.4 * size }} size={size}/>
   </g>
 }
 
-view PoolNames(waters: Reef, outing: Record) {
-  for i, pool in waters.pools key i {
-    middle = pool.water.center
-    <text x={middle.x} y={middle.y + pool.water.radius + 5.0}>{pool.name}</text>
-    if outing.scared.has(i) {
-      <text class="scared" x={middle.x} y={middle.y + 1.5}>"scared"</text>
-    }
+view Labels(labels: List<Label>, size: F64) {
+  for i, label in labels key i {
+    <g class={label_class(label.kind)}>
+      if label.kind == :number {
+        <circle cx={label.place.x} cy={label.place.y} r={lettering.number_radius * size}/>
+      }
+      <Word text={label.text} place={label.place} size={size}/>
+    </g>
   }
 }
 
-view Landings(outing: Record) {
-  for i, place in logbook.number_places(outing.prizes.map(prize => prize.struck_at)) key i {
-    <g class="strike">
-      <circle cx={place.x} cy={place.y} r={logbook.number_radius}/>
-      <text x={place.x} y={place.y + 1.4}>"{i + 1}"</text>
-    </g>
-  }
+table label_class(kind: lettering.Kind) -> Literal {
+  :number => "strike"
+  :name   => "pool-name"
+  :scared => "scared"
+}
+
+view Word(text: Str, place: Vector, size: F64) {
+  <text x={place.x} y={place.y} dy="0.35em" font-size={lettering.text_height * size}>{text}</text>
 }
 
 table doing(gait: Gait) -> Str {

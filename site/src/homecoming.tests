@@ -123,7 +123,7 @@ test "a scared pool is counted, and marked on the chart" {
   helpers.scare_the_doorstep(tab)
   head_home(tab)
   expect text_of(tab, "#misses") == "1 pool scared, 0 fish torn free"
-  expect tab.attribute(css(".scared"), "x") == "-45"
+  expect tab.attribute(css(".scared text"), "x") == "-45"
 }
 
 test "a trip that's given up at once has an empty catch, and fits a phone" {

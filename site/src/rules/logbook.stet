@@ -2,7 +2,7 @@
 import ./lure { Gait }
 import ./reef { Bounds }
 import ./trip { Fix }
-import ./vector { Vector, polar }
+import ./vector { Vector }
 
 pub table Traveler | title: Str {
   canoe            | "Canoe"
@@ -54,27 +54,6 @@ spec fn is_within(inner: Bounds, outer: Bounds) -> Bool {
     or inner.east > outer.east
     or inner.south > outer.south
   not sticks_out
-}
-
-// Each fish of the catch has its number on a disc of this radius.
-pub const number_radius = 3.0
-
-// Each number goes where its fish struck, or as near as it can without covering an earlier one.
-pub fn number_places(strikes: [Vector]) -> List<Vector> {
-  var places = List<Vector>()
-  for strike in strikes { places.push(clear_place(strike, places)) }
-  places
-}
-
-// Searches outward from `wanted`, in the order of a sunflower's seeds.
-fn clear_place(wanted: Vector, taken: [Vector]) -> Vector {
-  var place = wanted, step = 0.0
-  while taken.any(other => other.distance_to(place) < number_radius * 2.0) {
-    step += 1.0
-    place = wanted + polar(step * 2.4, step.sqrt() * 0.25)
-  }
-
-  place
 }
 
 // A stretch of time in which the lure did one thing.
