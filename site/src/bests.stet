@@ -1,6 +1,12 @@
-// The heaviest catch from each reef, which is kept in the browser.
+// Each reef's best, which is kept in the browser. The weights are saved together, and apart from
+// the trips, so that a trip that's damaged or has no room doesn't take its weight with it.
 import json { Json }
 import storage
+import ./rules/best { Best }
+import ./rules/record { Record, Score }
+import ./rules/reefs
+
+const trip_prefix = "best/"
 
 data Bests { grams_by_reef: Map<Text, Int> = Map() }
 Bests is Json
@@ -9,25 +15,78 @@ Bests is Json
 live saved = storage.slot("bests", Bests {}, shows_notice: false)
 pub live is_unsaved = @saved.has_failed
 
-pub fn grams_at(reef_name: Str) -> Int { @saved.value.grams_by_reef.get(reef_name) else 0 }
+// These aren't slots, which would go on showing a trip that couldn't be saved.
+var trips = read_all()
+live _other_tabs = storage.watch(trip_prefix, on.outside_change: @trips = read_all())
 
-// Keeps a trip's catch so far if it's the heaviest yet, and says whether that trip holds the best.
-// `own_best` is the best that the same trip set earlier, if it did.
-pub fn offer(reef_name: Text, grams: Int, own_best: Int?) -> Bool {
-  @saved.change(bests => bests.keep_heavier(reef_name, grams, own_best))
+live by_reef = Map.of(reefs.all, waters => {
+  var kept = @trips[waters.name]
+  kept.raise_to(weight_at(waters.name))
+  (waters.name, kept)
+})
+
+pub fn at(reef_name: Str) -> Best { @by_reef[reef_name] }
+
+// The weight that would be left if the reef's trip were lost.
+pub fn weight_at(reef_name: Str) -> Int { @saved.value.grams_by_reef.get(reef_name) else 0 }
+
+// Whether either the weight or the trip that's saved falls short of this one.
+pub fn is_behind(outing: Record) -> Bool {
+  weight_at(outing.reef_name) < outing.grams() or at(outing.reef_name).is_beaten_by(outing.score())
 }
 
-fn Bests.keep_heavier(edit self, reef_name: Text, grams: Int, own_best: Int?) -> Bool {
-  // Equaling a best doesn't set it, but a trip doesn't compete with what it saved itself.
-  spec best = (old @grams_by_reef).get(reef_name) else 0
-  claim result == (grams > best or (grams == best and own_best == best))
-  claim (@grams_by_reef.get(reef_name) else 0) == max(grams, best)
+// Whether a trip holds its reef's best, and if so how much of the trip could be saved.
+pub type Standing = not_best | kept | kept_to_last_landing | not_kept
+
+// Keeps a trip if it's the best yet. `own_best` is the best that it set earlier, if it did.
+pub fn offer(outing: Record, own_best: Score?) -> Standing {
+  // Another tab may have saved something that this one hasn't heard of.
+  name = outing.reef_name
+  earlier = read_trip(name)
+  var kept = copy earlier
+  kept.raise_to(save_weight(name, max(outing.grams(), earlier.grams)))
+  @trips[name] = earlier
+  if not kept.offer(outing, own_best) { return :not_best }
+
+  is_saved = save_trip(name, kept)
+
+  // A trip that's been outweighed gives up its room, which the weight may have needed.
+  if not is_saved and kept.grams > earlier.grams { _ = save_trip(name, Best(kept.grams)) }
+  if @is_unsaved { _ = save_weight(name, kept.grams) }
+
+  if is_saved { return :kept }
+  if earlier.record?.score() == outing.score() { :kept_to_last_landing } else { :not_kept }
+}
+
+fn read_all() -> Map<Text, Best> {
+  Map.of(reefs.all, waters => (waters.name, read_trip(waters.name)))
+}
+
+fn read_trip(reef_name: Str) -> Best {
+  text = Storage.get(:local, "{trip_prefix}{reef_name}") else return Best()
+  best.from_text(text, reef_name) else Best()
+}
+
+// Returns false if there's no room, and then what was there stays.
+fn save_trip(reef_name: Text, kept: Best) -> Bool {
+  is_saved = Storage.set(:local, "{trip_prefix}{reef_name}", kept.to_text(reef_name))
+  if is_saved { @trips[reef_name] = kept }
+  is_saved
+}
+
+// Returns the weight that was saved until now.
+fn save_weight(reef_name: Text, grams: Int) -> Int {
+  @saved.change(bests => bests.keep_heavier(reef_name, grams))
+}
+
+fn Bests.keep_heavier(edit self, reef_name: Text, grams: Int) -> Int {
+  claim result == ((old @grams_by_reef).get(reef_name) else 0)
+  claim (@grams_by_reef.get(reef_name) else 0) == max(grams, result)
   claim every name, other in old @grams_by_reef {
     name == reef_name or @grams_by_reef.get(name) == other
   }
 
   heaviest = @grams_by_reef.get(reef_name) else 0
-  if grams <= heaviest { return grams == heaviest and own_best == heaviest }
-  @grams_by_reef[reef_name] = grams
-  true
+  if grams > heaviest { @grams_by_reef[reef_name] = grams }
+  heaviest
 }

@@ -1,19 +1,16 @@
 import test_tabs { BrowserTab, becomes_true, css, role, wait }
-import ./helpers { head_home, hold, land_a_keeltail, open_game, text_of }
+import ./helpers {
+  all_stored, head_home, hold, land_a_keeltail, open_game, open_tiny_game, piloted, store_best,
+  text_of,
+}
+import ./words
 import ./rules/pilot
-import ./rules/reefs
+import ./rules/record { Prize }
 import ./rules/trip { Trip }
 
 with test_tabs
 
 const no_bests: List<Text> = ["No catch yet", "No catch yet", "No catch yet"]
-
-// These tests read only words, and a tiny window is much quicker to paint.
-fn open_tiny_game() -> BrowserTab {
-  tab = open_game()
-  tab.resize(120, 120)
-  tab
-}
 
 fn hook_a_keeltail(tab: BrowserTab) {
   hold(tab, "up", 5.4s)
@@ -62,18 +59,24 @@ test "each fish adds to the best, and the trip that set it is praised" {
   expect text_of(tab, "#best") == "Your best catch here yet!"
 }
 
-test "a catch that's lighter than the best, or only equals it, doesn't set it" {
+test "a catch that's lighter than the best, or only equals it in more time, doesn't set it" {
   set_time_limit(5m)
-  (grams, best) = each((9100, "9.1 kg"), (500, "0.5 kg"))
   tab = open_tiny_game()
-  earlier = json.encode(Bests { grams_by_reef: Map.of([grams], it => ("Home Lagoon", it)) })
-  tab.store(:local, "bests", earlier)
+  (best, time) = each(("9.1 kg", ""), ("0.5 kg", " in 0:01"))
+  if time == "" {
+    tab.store(:local, "bests", `{"grams_by_reef":{"Home Lagoon":9100}}`)
+  } else {
+    one_fish = Record(piloted(until: 30s).0)
+    store_best(tab, Record { ..one_fish, prizes: [Prize { ..one_fish.prizes[0], time: 1s }] })
+  }
+
+  earlier = all_stored(tab)
   tab.click("Push off")
   hook_a_keeltail(tab)
   expect haul_it_in(tab) == "0.5 kg"
-  expect tab.stored(:local, "bests") == earlier
+  expect all_stored(tab) == earlier
   head_home(tab)
-  expect text_of(tab, "#best") == "Your best here is {best}."
+  expect text_of(tab, "#best") == "Your best here is {best}{time}."
   expect bests_after_reload(tab)[0] == "Best: {best}"
 }
 
@@ -133,9 +136,10 @@ test "a heavier catch becomes its reef's best, and an empty trip doesn't erase i
   head_home(tab)
   expect text_of(tab, "#best") == "Your best catch here yet!"
 
+  time = helpers.stored_best(tab).time() else panic("no trip was kept")
   tab.click("Fish again")
   head_home(tab)
-  expect text_of(tab, "#best") == "Your best here is {weight}."
+  expect text_of(tab, "#best") == "Your best here is {weight} in {words.clock(time)}."
   tab.reload()
   expect tab.texts(css(".reefs small")) == ["Best: {weight}", "Best: 9.1 kg", "No catch yet"]
 }
@@ -163,36 +167,4 @@ test "a heavier best that another tab sets during a trip is kept" {
   expect text_of(tab, "#best") == "Your best here is 0.9 kg."
   tab.reload()
   expect tab.texts(css(".reefs small"))[0] == "Best: 0.9 kg"
-}
-
-type TabNumber = Int where 0 <= it < 3
-type Hectograms = Int where 1 <= it <= 3
-
-// One of three tabs that are fishing the same reef lands a fish, or ends its trip and sets out
-// again.
-type Deed = land(TabNumber, Hectograms) | end_trip(TabNumber)
-data Outing { id: Int, grams: Int = 0, own_best: Int? = none }
-
-test "of trips that overlap, the best belongs to the first that reached the heaviest catch" (
-  deeds: List<Deed>,
-) {
-  var kept = Bests {}, outings = List.filled_by(3, id => Outing { id })
-  var catches = List<(Int, Int)>()
-  for i, deed in deeds {
-    (tab, gain) = match deed {
-      :land(tab, weight) => (tab, weight * 100)
-      :end_trip(tab) => (tab, 0)
-    }
-
-    edit outing = outings[tab]
-    outing.grams += gain
-    if gain > 0 { catches.push((outing.id, outing.grams)) }
-    is_best = kept.keep_heavier("Home Lagoon", outing.grams, outing.own_best)
-    outing.own_best = if is_best { outing.grams } else { none }
-
-    heaviest = catches.map(((_, grams)) => grams).max() else 0
-    expect (kept.grams_by_reef.get("Home Lagoon") else 0) == heaviest
-    expect is_best == (catches.first_where(((_, grams)) => grams == heaviest)?.0 == outing.id)
-    if deed is :end_trip(_) { outing = Outing { id: 3 + i } }
-  }
 }

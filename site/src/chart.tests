@@ -1,5 +1,5 @@
 import test_tabs { BoundingBox, BrowserTab, css, wait }
-import ./helpers { Scripted, open_game, piloted }
+import ./helpers { Scripted, open_tiny_game, piloted }
 import ./rules/vector { Vector }
 import ./script { Script }
 
@@ -45,8 +45,7 @@ fn expect_readable(tab: BrowserTab, fish: Int) {
 
 test "on a phone, the chart's names and numbers can be read without zooming" {
   set_time_limit(5m)
-  tab = open_game()
-  tab.resize(120, 120)
+  tab = open_tiny_game()
   Script.inputs = piloted().1
   tab.click("Push off")
   wait(306s)

@@ -1,7 +1,8 @@
 // The state of the page, and the loop that moves it on.
-import ./bests
+import ./bests { Standing }
 import ./controls
 import ./rules/pilot
+import ./rules/record { Record, Score }
 import ./rules/reef { Reef }
 import ./rules/reefs
 import ./rules/tick
@@ -21,18 +22,28 @@ pub var phase = Phase.ashore
 pub var waters = reefs.all[0]
 pub var trip = Trip(reefs.all[0], 1)
 
+// The player's trip as far as its last landing, or all of it once it has ended.
+var so_far: Record? = none
+
 // The best that this trip has set, unless it was found to have been beaten since.
-var own_best: Int? = none
-pub live is_best_yet = @own_best is not none
+var own_best: Score? = none
+pub var standing = Standing.not_best
 
 // The page can be closed after any frame, so a reef's best is never behind the player's catch.
 tested claim if @phase != :ashore {
-  bests.grams_at(@trip.reef.name) >= @trip.shoal.grams_landed()
+  bests.weight_at(@trip.reef.name) >= @trip.shoal.grams_landed()
+}
+
+// Nor is it slower at the same weight, unless this trip couldn't be saved.
+tested claim if @phase != :ashore and @standing != :not_kept and @trip.shoal.landings.last() is some(last) {
+  best = bests.at(@trip.reef.name)
+  best.grams > @trip.shoal.grams_landed() or (best.time() is some(time) and time <= last.time)
 }
 
 pub fn go_ashore(chosen: Reef) {
   @waters = chosen
   @trip = Trip(chosen, 1)
+  @so_far = none
   @phase = :ashore
 }
 
@@ -40,7 +51,9 @@ pub fn set_out() {
   sound.wake()
   controls.release_all()
   @trip = Trip(@waters, Script.seed())
+  @so_far = none
   @own_best = none
+  @standing = :not_best
   @phase = :fishing
 }
 
@@ -60,18 +73,21 @@ pub fn head_home() {
 
 // Since the last landing, another tab may have beaten the catch, or full storage may have room.
 fn come_home() {
+  @so_far = Record(@trip)
   offer_catch()
   @phase = :home
 }
 
 fn offer_catch() {
-  grams = @trip.shoal.grams_landed()
-  @own_best = if bests.offer(@waters.name, grams, @own_best) { grams } else { none }
+  outing = @so_far else return
+  @standing = bests.offer(outing, @own_best)
+  @own_best = if @standing == :not_best { none } else { outing.score() }
 }
 
 // What was saved can be damaged, or lost to another tab that saves at the same moment.
 task restore_catch {
-  run while @phase != :ashore and bests.grams_at(@waters.name) < @trip.shoal.grams_landed()
+  run while @so_far is some(outing) and bests.is_behind(outing)
+  restart on bests.weight_at(@waters.name)
 
   offer_catch()
 }
@@ -91,9 +107,16 @@ task run_trip {
 }
 
 fn play(ticks: Int) {
-  (earlier, landed) = (@trip.time, @trip.shoal.landings.size)
-  for input in Script.moves(controls.input_for(@trip), earlier, ticks) { @trip.advance(input) }
-  if @trip.shoal.landings.size > landed { offer_catch() }
+  earlier = @trip.time
+  for input in Script.moves(controls.input_for(@trip), earlier, ticks) {
+    landed = @trip.shoal.landings.size
+    @trip.advance(input)
+    if @trip.shoal.landings.size > landed {
+      @so_far = Record(@trip)
+      offer_catch()
+    }
+  }
+
   for note in tune.notes_since(@trip, earlier) { sound.play(note) }
   if @trip.ending is not none { come_home() }
 }

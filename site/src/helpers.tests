@@ -1,5 +1,7 @@
 import test_tabs { BrowserTab, becomes_true, css, open_blank_tab, wait }
+import ./rules/best { Best }
 import ./rules/pilot
+import ./rules/record { Record }
 import ./rules/reefs
 import ./rules/tick
 import ./rules/trip { Input, Trip }
@@ -12,6 +14,13 @@ pub fn open_game() -> BrowserTab {
   tab.resize(390, 700)
   tab.visit("/")
   tab.set_frame_rate(5)
+  tab
+}
+
+// A tiny window is much quicker to paint, for a test that reads only words.
+pub fn open_tiny_game() -> BrowserTab {
+  tab = open_game()
+  tab.resize(120, 120)
   tab
 }
 
@@ -80,7 +89,7 @@ pub fn head_home(tab: BrowserTab) {
 }
 
 // Makes these moves, one at each tick of any trip, and then touches nothing.
-pub data Scripted { inputs: List<Input> = [], next_seed: Int = 3 }
+pub shared type Scripted { pub inputs: List<Input> = [], pub next_seed: Int = 3 }
 
 pub Scripted is Script {
   fn seed(self) -> Int { @next_seed }
@@ -101,4 +110,22 @@ pub fn piloted(delay: Duration = 0s, until: Duration = 6m) -> (Trip, List<Input>
   }
 
   (outing, inputs)
+}
+
+// Saves a trip as its reef's only best, as another tab would.
+pub fn store_best(tab: BrowserTab, outing: Record, is_heard: Bool = true) {
+  var kept = Best()
+  expect kept.offer(outing, none)
+  name = outing.reef_name
+  tab.store(:local, "bests", "\{\"grams_by_reef\":\{\"{name}\":{kept.grams}}}", is_heard: is_heard)
+  tab.store(:local, "best/{name}", kept.to_text(name), is_heard: is_heard)
+}
+
+pub fn stored_best(tab: BrowserTab) -> Best {
+  text = tab.stored(:local, "best/Home Lagoon") else return Best()
+  best.from_text(text, "Home Lagoon") else panic("the best can't be read")
+}
+
+pub fn all_stored(tab: BrowserTab) -> List<(Text, Text?)> {
+  tab.stored_keys(:local).map(key => (key, tab.stored(:local, key)))
 }

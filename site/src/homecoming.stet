@@ -1,5 +1,5 @@
 // The end of a trip: the catch, and the chart.
-import ./bests
+import ./bests { Standing }
 import ./chart { Chart }
 import ./game
 import ./rules/record { Record }
@@ -8,22 +8,28 @@ import ./rules/trip { Trip }
 import ./words
 
 pub view Homecoming(outing: Trip) {
-  live best = bests.grams_at(outing.reef.name)
-
   <Account heading={headline(outing)} waters={outing.reef} outing={Record(outing)}>
-    if game.is_best_yet {
+    best = bests.at(outing.reef.name)
+    if game.standing != :not_best {
       <p id="best">"Your best catch here yet!"</p>
-    } else if @best > 0 {
-      <p id="best">"Your best here is {words.kilograms(@best)}."</p>
+    } else if best.time() is some(time) {
+      <p id="best">"Your best here is {words.kilograms(best.grams)} in {words.clock(time)}."</p>
+    } else if best.grams > 0 {
+      <p id="best">"Your best here is {words.kilograms(best.grams)}."</p>
     }
-    if bests.is_unsaved {
-      <p role="alert">"Your bests couldn't be saved on this device."</p>
-    }
+    if warning(bests.is_unsaved, game.standing) is some(text) { <p role="alert">{text}</p> }
     <div class="row">
       <button class="primary" on.click={game.set_out()}>"Fish again"</button>
       <button on.click={game.go_ashore(game.waters)}>"Choose a reef"</button>
     </div>
   </Account>
+}
+
+table warning(is_weight_unsaved: Bool, standing: Standing) -> Str? {
+  true | _ => "Your bests couldn't be saved on this device."
+  _ | :not_kept => "The weight is saved, but this trip couldn't be kept on this device."
+  _ | :kept_to_last_landing => "This trip couldn't be kept beyond its last landing on this device."
+  _ | _ => none
 }
 
 // `children` go below the catch.

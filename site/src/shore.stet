@@ -12,7 +12,7 @@ pub view Shore() {
     <Instructions/>
     <div class="reefs" role="group" aria-label="Reef">
       for waters in reefs.all key waters.name {
-        best = bests.grams_at(waters.name)
+        best = bests.at(waters.name).grams
         <button
           class="plain"
           aria-label={waters.name}

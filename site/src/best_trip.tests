@@ -1,0 +1,168 @@
+import test_tabs { BrowserTab, css, role, wait }
+import ./helpers {
+  Scripted, all_stored, head_home, open_tiny_game, piloted, store_best, stored_best, text_of,
+}
+import ./rules/record { Record }
+import ./script { Script }
+
+with test_tabs, Script = Scripted {}
+
+const praise = "Your best catch here yet!"
+
+// Trip A, as far as it had gone by then.
+fn trip_a(until: Duration = 6m) -> Record { Record(piloted(until: until).0) }
+
+fn open_with_moves_of_a() -> BrowserTab {
+  Script.inputs = piloted().1
+  open_tiny_game()
+}
+
+fn reload(tab: BrowserTab) {
+  tab.reload()
+  tab.set_frame_rate(5)
+}
+
+fn lagoon_best(tab: BrowserTab) -> Text { tab.texts(css(".reefs small"))[0] }
+
+// Fills the browser's real storage, but for this many letters. Once the page has saved a weight,
+// Stet takes about 100 of them for itself.
+fn leave_room(tab: BrowserTab, letters: Int) {
+  used = all_stored(tab).sum(((key, text)) => key.size + (text?.size else 0))
+  tab.store(:local, "x", "x".repeat(5 * 1024 * 1024 - used - letters - 1))
+}
+
+test "a trip that ends is kept whole" {
+  set_time_limit(5m)
+  tab = open_with_moves_of_a()
+  tab.click("Push off")
+  wait(306s)
+  expect text_of(tab, "#total") == "15.3 kg 9 of 9 fish" and text_of(tab, "#best") == praise
+  expect text_of(tab, "#outline") == "Home Lagoon, 5:05 on the water"
+  expect stored_best(tab).record == trip_a() and tab.count(role(:alert)) == 0
+
+  tab.click("Fish again")
+  head_home(tab)
+  expect text_of(tab, "#best") == "Your best here is 15.3 kg in 5:03."
+}
+
+test "a reload leaves the best trip as far as its last landing" {
+  set_time_limit(5m)
+  tab = open_with_moves_of_a()
+  tab.click("Push off")
+  wait(60s)
+  reload(tab)
+  expect lagoon_best(tab) == "Best: 1.0 kg" and stored_best(tab).record == trip_a(until: 52.72s)
+}
+
+test "a best with no trip keeps its weight, has no time, and is set by a catch that equals it" {
+  set_time_limit(5m)
+  tab = open_with_moves_of_a()
+  if each(false, true) {
+    store_best(tab, trip_a(until: 26.55s))
+    tab.store(:local, "best/Home Lagoon", tab.stored(:local, "best/Home Lagoon")?.first_bytes(900))
+  } else {
+    tab.store(:local, "bests", `{"grams_by_reef":{"Home Lagoon":500}}`)
+  }
+
+  reload(tab)
+  expect lagoon_best(tab) == "Best: 0.5 kg"
+  tab.click("Push off")
+  head_home(tab)
+  expect text_of(tab, "#best") == "Your best here is 0.5 kg."
+
+  tab.click("Fish again")
+  wait(28s)
+  head_home(tab)
+  expect text_of(tab, "#best") == praise and stored_best(tab).time() == 26.55s
+}
+
+test "with room for a weight but not for its trip, the weight is saved" {
+  set_time_limit(5m)
+  tab = open_with_moves_of_a()
+  store_best(tab, trip_a(until: 52.72s))
+  leave_room(tab, 300)
+  tab.click("Push off")
+  wait(306s)
+  expect text_of(tab, "#best") == praise
+  expect tab.texts(role(:alert))
+    == ["The weight is saved, but this trip couldn't be kept on this device."]
+
+  reload(tab)
+  expect lagoon_best(tab) == "Best: 15.3 kg" and stored_best(tab).record is none
+}
+
+test "a weight takes the room of the trip that it beat, if there's no other" {
+  set_time_limit(5m)
+  tab = open_with_moves_of_a()
+  store_best(tab, trip_a(until: 26.55s))
+  leave_room(tab, 0)
+  tab.click("Push off")
+  wait(54s)
+  expect tab.stored(:local, "bests") == `{"grams_by_reef":{"Home Lagoon":1000}}`
+}
+
+test "a trip that can't be kept whole is kept as far as its last landing, and says so" {
+  set_time_limit(5m)
+  tab = open_with_moves_of_a()
+  tab.click("Push off")
+  wait(30s)
+  leave_room(tab, 300)
+  head_home(tab)
+  expect text_of(tab, "#best") == praise and stored_best(tab).record == trip_a(until: 26.55s)
+  expect tab.texts(role(:alert))
+    == ["This trip couldn't be kept beyond its last landing on this device."]
+}
+
+test "a quicker trip that can't be saved leaves the old one as it was" {
+  set_time_limit(5m)
+  tab = open_with_moves_of_a()
+  slower = Record(piloted(delay: 2s, until: 28s).0)
+  store_best(tab, slower)
+  tab.set_storage_full(true)
+  tab.click("Push off")
+  wait(28s)
+  head_home(tab)
+  expect text_of(tab, "#best") == praise and stored_best(tab).record == slower
+  expect tab.texts(role(:alert))
+    == ["The weight is saved, but this trip couldn't be kept on this device."]
+}
+
+test "a trip that's damaged, or replaced by a slower one, is saved again while it's under way" {
+  set_time_limit(5m)
+  tab = open_with_moves_of_a()
+  tab.click("Push off")
+  wait(30s)
+  tab.store(:local, "best/Home Lagoon", "AAAA")
+  wait(400ms)
+  expect stored_best(tab).record == trip_a(until: 26.55s)
+  store_best(tab, Record(piloted(delay: 2s, until: 28s).0))
+  wait(400ms)
+  expect stored_best(tab).record == trip_a(until: 26.55s)
+}
+
+test "a quicker trip that this tab never heard of isn't replaced" {
+  set_time_limit(5m)
+  tab = open_tiny_game()
+  Script.inputs = piloted(delay: 2s).1
+  tab.click("Push off")
+  store_best(tab, trip_a(until: 26.55s), is_heard: false)
+  wait(29s)
+  head_home(tab)
+  expect text_of(tab, "#total") == "0.5 kg 1 of 9 fish"
+  expect text_of(tab, "#best") == "Your best here is 0.5 kg in 0:26."
+  expect stored_best(tab).record == trip_a(until: 26.55s)
+}
+
+test "a best outlasts damage to the saved weights, and a weight that the old game beat has no trip" {
+  tab = open_tiny_game()
+  store_best(tab, trip_a(until: 52.72s))
+  (weights, wanted) = each(
+    (`{"grams_by_reef":{"Home`, "Your best here is 1.0 kg in 0:52."),
+    (`{"grams_by_reef":{"Home Lagoon":1500}}`, "Your best here is 1.5 kg."),
+  )
+  tab.store(:local, "bests", weights)
+  reload(tab)
+  tab.click("Push off")
+  head_home(tab)
+  expect text_of(tab, "#best") == wanted
+}
