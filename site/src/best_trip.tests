@@ -2,12 +2,13 @@ import test_tabs { BrowserTab, css, role, wait }
 import ./helpers {
   Scripted, all_stored, head_home, open_tiny_game, piloted, store_best, stored_best, text_of,
 }
-import ./rules/record { Record }
+import ./rules/record { Prize, Record }
 import ./script { Script }
 
 with test_tabs, Script = Scripted {}
 
 const praise = "Your best catch here yet!"
+const both_offers: List<Text> = ["See your best"]
 
 // Trip A, as far as it had gone by then.
 fn trip_a(until: Duration = 6m) -> Record { Record(piloted(until: until).0) }
@@ -31,18 +32,49 @@ fn leave_room(tab: BrowserTab, letters: Int) {
   tab.store(:local, "x", "x".repeat(5 * 1024 * 1024 - used - letters - 1))
 }
 
-test "a trip that ends is kept whole" {
+fn offers(tab: BrowserTab) -> List<Text> { tab.texts(css(".choices button"))[1..] }
+
+// Everything about the catch and the chart, at the end of the trip and in the middle of it.
+fn account(tab: BrowserTab) -> List<Text?> {
+  var seen = List<Text?>()
+  for moment in [tab.value("Retrace the trip"), "200"] {
+    tab.type("Retrace the trip", moment)
+    seen.push(
+      text_of(tab, "#outline, #total, #landed li, #misses, figure li, #moment, figure text")
+    )
+    for drawn in [".path.of-canoe", ".path.of-kite", ".path.of-lure", ".lines"] {
+      seen.push(tab.attribute(css(drawn), "points") else panic("nothing is drawn"))
+    }
+  }
+
+  seen
+}
+
+test "a trip that ends is kept whole, and can be seen after a reload" {
   set_time_limit(5m)
   tab = open_with_moves_of_a()
+  for waters in ["Squall Passage", "The Braids", "Home Lagoon"] {
+    tab.click(waters)
+    expect offers(tab).is_empty()
+  }
+
   tab.click("Push off")
   wait(306s)
   expect text_of(tab, "#total") == "15.3 kg 9 of 9 fish" and text_of(tab, "#best") == praise
   expect text_of(tab, "#outline") == "Home Lagoon, 5:05 on the water"
   expect stored_best(tab).record == trip_a() and tab.count(role(:alert)) == 0
+  at_the_end = account(tab)
 
-  tab.click("Fish again")
-  head_home(tab)
-  expect text_of(tab, "#best") == "Your best here is 15.3 kg in 5:03."
+  reload(tab)
+  expect offers(tab) == both_offers
+  tab.click("See your best")
+  expect text_of(tab, "h1") == "Your best trip" and text_of(tab, "#best") == "15.3 kg in 5:03"
+  expect account(tab) == at_the_end
+
+  tab.click("Choose a reef")
+  expect tab.is_focused("See your best")
+  tab.click("The Braids")
+  expect offers(tab).is_empty()
 }
 
 test "a reload leaves the best trip as far as its last landing" {
@@ -52,6 +84,26 @@ test "a reload leaves the best trip as far as its last landing" {
   wait(60s)
   reload(tab)
   expect lagoon_best(tab) == "Best: 1.0 kg" and stored_best(tab).record == trip_a(until: 52.72s)
+  tab.click("See your best")
+  expect text_of(tab, "#total") == "1.0 kg 2 of 9 fish"
+  expect text_of(tab, "#moment") == "Retrace the trip: 0:52"
+}
+
+test "looking saves nothing, though the pilot fishes on, and another tab's best doesn't disturb it" {
+  set_time_limit(5m)
+  tab = open_tiny_game()
+  one_fish = trip_a(until: 28s)
+  store_best(tab, Record { ..one_fish, prizes: [Prize { ..one_fish.prizes[0], grams: 100 }] })
+  earlier = all_stored(tab)
+  tab.click("See your best")
+  wait(40s)
+  expect all_stored(tab) == earlier
+
+  store_best(tab, trip_a(until: 26.55s))
+  expect text_of(tab, "#total") == "0.1 kg 1 of 9 fish"
+  tab.click("Choose a reef")
+  tab.click("See your best")
+  expect text_of(tab, "#total") == "0.5 kg 1 of 9 fish"
 }
 
 test "a best with no trip keeps its weight, has no time, and is set by a catch that equals it" {
@@ -65,7 +117,7 @@ test "a best with no trip keeps its weight, has no time, and is set by a catch t
   }
 
   reload(tab)
-  expect lagoon_best(tab) == "Best: 0.5 kg"
+  expect lagoon_best(tab) == "Best: 0.5 kg" and offers(tab).is_empty()
   tab.click("Push off")
   head_home(tab)
   expect text_of(tab, "#best") == "Your best here is 0.5 kg."
@@ -74,6 +126,8 @@ test "a best with no trip keeps its weight, has no time, and is set by a catch t
   wait(28s)
   head_home(tab)
   expect text_of(tab, "#best") == praise and stored_best(tab).time() == 26.55s
+  tab.click("Choose a reef")
+  expect offers(tab) == both_offers
 }
 
 test "with room for a weight but not for its trip, the weight is saved" {
@@ -88,7 +142,7 @@ test "with room for a weight but not for its trip, the weight is saved" {
     == ["The weight is saved, but this trip couldn't be kept on this device."]
 
   reload(tab)
-  expect lagoon_best(tab) == "Best: 15.3 kg" and stored_best(tab).record is none
+  expect lagoon_best(tab) == "Best: 15.3 kg" and offers(tab).is_empty()
 }
 
 test "a weight takes the room of the trip that it beat, if there's no other" {

@@ -1,9 +1,10 @@
 import test_tabs { BoundingBox, BrowserTab, css, wait }
-import ./helpers { Scripted, open_tiny_game, piloted }
-import ./rules/vector { Vector }
-import ./script { Script }
+import ./helpers { open_game, store_best }
+import ./rules/pilot
+import ./rules/reefs
+import ./rules/trip { Trip }
 
-with test_tabs, Script = Scripted {}
+with test_tabs
 
 const picture = css("figure svg[role=img]")
 
@@ -45,16 +46,18 @@ fn expect_readable(tab: BrowserTab, fish: Int) {
 
 test "on a phone, the chart's names and numbers can be read without zooming" {
   set_time_limit(5m)
-  tab = open_tiny_game()
-  Script.inputs = piloted().1
-  tab.click("Push off")
-  wait(306s)
-  tab.resize(390, 800)
+  waters = reefs.all[each(0..3)]
+  var outing = Trip(waters, 3)
+  while outing.ending is none { outing.advance(pilot.steer(outing)) }
+  tab = open_game()
+  store_best(tab, Record(outing))
+  tab.click(waters.name)
+  tab.click("See your best")
   wait(400ms)
-  expect_readable(tab, 9)
+  expect_readable(tab, outing.shoal.fish.size)
 
   // Zooming in uncovers the paths below them.
   tab.click("Zoom in")
   wait(1s)
-  expect_readable(tab, 9)
+  expect_readable(tab, outing.shoal.fish.size)
 }

@@ -25,6 +25,17 @@ pub view Homecoming(outing: Trip) {
   </Account>
 }
 
+pub view BestTrip(outing: Record, on.close) {
+  <Account heading="Your best trip" waters={game.waters} outing={outing}>
+    <p id="best">
+      "{words.kilograms(outing.grams())} in {words.clock(outing.score().time)}"
+    </p>
+    <div class="row">
+      <button on.click={on.close()}>"Choose a reef"</button>
+    </div>
+  </Account>
+}
+
 table warning(is_weight_unsaved: Bool, standing: Standing) -> Str? {
   true | _ => "Your bests couldn't be saved on this device."
   _ | :not_kept => "The weight is saved, but this trip couldn't be kept on this device."

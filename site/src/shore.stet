@@ -1,11 +1,29 @@
 // The first screen, where the player learns the game and picks a reef.
 import ./bests
 import ./game
+import ./homecoming { BestTrip }
 import ./map { ReefMap }
+import ./rules/record { Record }
 import ./rules/reefs
 import ./words
 
 pub view Shore() {
+  // This stays as it was opened, even if another tab sets a new best.
+  var shown: Record? = none
+
+  fn close_trip() {
+    @shown = none
+    Window.focus("see-best")
+  }
+
+  if @shown is some(outing) {
+    <BestTrip outing={outing} on.close={close_trip()}/>
+  } else {
+    <Card on.look={@shown = value}/>
+  }
+}
+
+view Card(on.look: Record) {
   <section class="shore paper">
     <h1>"Bait Beyond " <em>"the Reef"</em></h1>
     <p class="lede">"Paddle a canoe, to steer a kite, to steer a lure."</p>
@@ -28,7 +46,12 @@ pub view Shore() {
       }
     </div>
     <p class="about-reef">{game.waters.description}</p>
-    <button class="primary" on.click={game.set_out()}>"Push off"</button>
+    <div class="choices">
+      <button class="primary" on.click={game.set_out()}>"Push off"</button>
+      if bests.at(game.waters.name).record is some(outing) {
+        <button id="see-best" on.click={on.look(outing)}>"See your best"</button>
+      }
+    </div>
   </section>
 }
 
