@@ -42,7 +42,8 @@ fn is_pause_key(event: KeyEvent) -> Bool {
   event.key.lower_ascii() is "escape" | "p" and not (event.repeat or event.ctrl or event.meta)
 }
 
-// The dialog hears Escape by itself, so the one that opened it would close it as soon as it repeated.
+// The dialog hears Escape by itself, so the one that opened it would close it as soon as it
+// repeated.
 fn press_key_in_pause(event: KeyEvent) {
   if event.key == "Escape" {
     if event.repeat { event.prevent_default() }

@@ -12,4 +12,11 @@ test "Push off is in sight without scrolling, whichever way a phone is held" wit
   tab.resize(width, height)
   button = tab.bounding_box("Push off")
   expect button.y + button.height < F64(height) - 16.0
+
+  // So are a best's two buttons.
+  helpers.store_best(tab, helpers.trip_a(until: 30s))
+  for label in ["Push off", "See your best", "Race your best"] {
+    box = tab.bounding_box(label)
+    expect box.y + box.height < F64(height) - 16.0 and box.x + box.width < F64(width) - 16.0
+  }
 }

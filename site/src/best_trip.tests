@@ -1,6 +1,6 @@
 import test_tabs { BrowserTab, css, role, wait }
 import ./helpers {
-  Scripted, all_stored, head_home, open_tiny_game, piloted, store_best, stored_best, text_of,
+  Scripted, all_stored, head_home, open_tiny_game, piloted, store_best, stored_best, text_of, trip_a,
 }
 import ./rules/record { Prize, Record }
 import ./script { Script }
@@ -8,10 +8,7 @@ import ./script { Script }
 with test_tabs, Script = Scripted {}
 
 const praise = "Your best catch here yet!"
-const both_offers: List<Text> = ["See your best"]
-
-// Trip A, as far as it had gone by then.
-fn trip_a(until: Duration = 6m) -> Record { Record(piloted(until: until).0) }
+const both_offers: List<Text> = ["See your best", "Race your best"]
 
 fn open_with_moves_of_a() -> BrowserTab {
   Script.inputs = piloted().1
@@ -137,7 +134,7 @@ test "with room for a weight but not for its trip, the weight is saved" {
   leave_room(tab, 300)
   tab.click("Push off")
   wait(306s)
-  expect text_of(tab, "#best") == praise
+  expect text_of(tab, "#best") == praise and not tab.is_visible("Race your best")
   expect tab.texts(role(:alert))
     == ["The weight is saved, but this trip couldn't be kept on this device."]
 

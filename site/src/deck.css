@@ -41,10 +41,11 @@
   font-variant-numeric: tabular-nums;
 }
 
-.tally { top: 0.75rem; left: 0.75rem; display: flex; gap: 1.2rem; padding: 0.55rem 1rem; pointer-events: none }
+.tally { top: 0.75rem; left: 0.75rem; display: grid; grid-template-columns: auto auto; gap: 0.2rem 1.2rem; padding: 0.55rem 1rem; pointer-events: none }
 .tally p { display: grid }
 .tally strong { font: 700 1.5rem/1.15 var(--font-heading); font-variant-numeric: tabular-nums }
 .tally small { color: #bcd6df }
+#ghost-catch { grid-column: 1 / -1; color: #e6dcff; font: italic 1.05rem var(--font-heading) }
 .tally .late strong { color: #ffa483 }
 
 .advice { padding: 0.45rem 1rem; font: 1.15rem/1.25 var(--font-heading); text-align: center }

@@ -7,6 +7,7 @@ import ./controls
 import ./game
 import ./holds
 import ./minimap { Minimap }
+import ./rules/ghost
 import ./rules/rig { Reel }
 import ./rules/trip
 
@@ -56,6 +57,9 @@ view Tally() {
       <strong>{words.clock(@time_left)}</strong>
       <small>"to sunset"</small>
     </p>
+    if game.rival is some(rival) {
+      <p id="ghost-catch">"Ghost {words.kilograms(ghost.grams_by(rival, game.trip.time))}"</p>
+    }
   </div>
 }
 

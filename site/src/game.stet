@@ -22,6 +22,14 @@ pub var phase = Phase.ashore
 pub var waters = reefs.all[0]
 pub var trip = Trip(reefs.all[0], 1)
 
+// The best trip as it was when this race began, whatever becomes of the best.
+pub var rival: Record? = none
+
+// A race has its ghost's reef, wind and fish, and the pilot has no ghost.
+tested claim if @rival is some(ghost) {
+  @phase != :ashore and ghost.reef_name == @trip.reef.name and ghost.seed == @trip.seed
+}
+
 // The player's trip as far as its last landing, or all of it once it has ended.
 var so_far: Record? = none
 
@@ -43,14 +51,16 @@ tested claim if @phase != :ashore and @standing != :not_kept and @trip.shoal.lan
 pub fn go_ashore(chosen: Reef) {
   @waters = chosen
   @trip = Trip(chosen, 1)
+  @rival = none
   @so_far = none
   @phase = :ashore
 }
 
-pub fn set_out() {
+pub fn set_out(rival: Record? = none) {
   sound.wake()
   controls.release_all()
-  @trip = Trip(@waters, Script.seed())
+  @trip = Trip(@waters, rival?.seed else Script.seed())
+  @rival = rival
   @so_far = none
   @own_best = none
   @standing = :not_best

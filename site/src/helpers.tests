@@ -112,6 +112,8 @@ pub fn piloted(delay: Duration = 0s, until: Duration = 6m) -> (Trip, List<Input>
   (outing, inputs)
 }
 
+pub fn trip_a(until: Duration = 6m) -> Record { Record(piloted(until: until).0) }
+
 // Saves a trip as its reef's only best, as another tab would.
 pub fn store_best(tab: BrowserTab, outing: Record, is_heard: Bool = true) {
   var kept = Best()

@@ -2,13 +2,19 @@
 import ./bests { Standing }
 import ./chart { Chart }
 import ./game
+import ./rules/ghost { Margin, Verdict }
 import ./rules/record { Record }
 import ./rules/reef { Reef }
 import ./rules/trip { Trip }
 import ./words
 
 pub view Homecoming(outing: Trip) {
-  <Account heading={headline(outing)} waters={outing.reef} outing={Record(outing)}>
+  live whole = Record(outing)
+
+  <Account heading={headline(outing)} waters={outing.reef} outing={@whole}>
+    if game.rival is some(rival) {
+      <p id="verdict">{announce(ghost.verdict(@whole.score(), rival.score()))}</p>
+    }
     best = bests.at(outing.reef.name)
     if game.standing != :not_best {
       <p id="best">"Your best catch here yet!"</p>
@@ -20,6 +26,7 @@ pub view Homecoming(outing: Trip) {
     if warning(bests.is_unsaved, game.standing) is some(text) { <p role="alert">{text}</p> }
     <div class="row">
       <button class="primary" on.click={game.set_out()}>"Fish again"</button>
+      <RaceButton/>
       <button on.click={game.go_ashore(game.waters)}>"Choose a reef"</button>
     </div>
   </Account>
@@ -31,9 +38,31 @@ pub view BestTrip(outing: Record, on.close) {
       "{words.kilograms(outing.grams())} in {words.clock(outing.score().time)}"
     </p>
     <div class="row">
+      <RaceButton/>
       <button on.click={on.close()}>"Choose a reef"</button>
     </div>
   </Account>
+}
+
+pub view RaceButton() {
+  if bests.at(game.waters.name).record is some(outing) {
+    <button on.click={game.set_out(rival: outing)}>"Race your best"</button>
+  }
+}
+
+fn announce(verdict: Verdict) -> Text {
+  match verdict {
+    :won(margin) => "You beat the ghost by {amount(margin)}."
+    :lost(margin) => "The ghost won by {amount(margin)}."
+    :dead_heat => "A dead heat."
+  }
+}
+
+fn amount(margin: Margin) -> Text {
+  match margin {
+    :grams(grams) => words.kilograms(grams)
+    :time(time) => "{time.float_seconds().to_fixed(2)} s"
+  }
 }
 
 table warning(is_weight_unsaved: Bool, standing: Standing) -> Str? {

@@ -1,7 +1,7 @@
 // The first screen, where the player learns the game and picks a reef.
 import ./bests
 import ./game
-import ./homecoming { BestTrip }
+import ./homecoming { BestTrip, RaceButton }
 import ./map { ReefMap }
 import ./rules/record { Record }
 import ./rules/reefs
@@ -51,6 +51,7 @@ view Card(on.look: Record) {
       if bests.at(game.waters.name).record is some(outing) {
         <button id="see-best" on.click={on.look(outing)}>"See your best"</button>
       }
+      <RaceButton/>
     </div>
   </section>
 }

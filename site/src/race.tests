@@ -1,0 +1,127 @@
+import test_tabs { BrowserTab, css, wait }
+import ./advice
+import ./words
+import ./helpers {
+  Scripted, center_of, head_home, open_tiny_game, piloted, store_best, stored_best, text_of, trip_a,
+}
+import ./rules/record { Record }
+import ./script { Script }
+
+// Any trip but a race gets another seed than trip A's.
+with test_tabs, Script = Scripted { next_seed: 77 }
+
+fn race(best: Record) -> BrowserTab {
+  tab = open_tiny_game()
+  store_best(tab, best)
+  tab.click("Race your best")
+  tab
+}
+
+// The ghost's catch as this second of the trip begins, and as the next does.
+fn ghost_around(tab: BrowserTab, seconds: Int) -> List<Text> {
+  left = 360 - seconds
+  var seen = List<Text>()
+  for wanted in [left, left - 1] {
+    clock = "{words.clock(1s * wanted)} to sunset"
+    expect test_tabs.becomes_true(6m, () => text_of(tab, "#daylight") == clock)
+    seen.push(text_of(tab, "#ghost-catch"))
+  }
+
+  seen
+}
+
+test "a player who touches nothing loses by the ghost's whole catch, and is left alone by it" {
+  set_time_limit(5m)
+  tab = race(trip_a())
+  wait(90.2s)
+  expect text_of(tab, "#daylight") == "4:30 to sunset"
+  expect text_of(tab, "#catch") == "0.0 kg 0 of 9 fish"
+  expect text_of(tab, "#ghost-catch") == "Ghost 1.5 kg"
+  expect text_of(tab, ".minimap text") == "2 2 2 2 1"
+  alone = piloted(delay: 6m, until: 90s).0
+  expect center_of(tab, "#you") == alone.fix().canoe
+  expect text_of(tab, ".advice") == advice.for_trip(alone).text
+
+  head_home(tab)
+  expect text_of(tab, "#verdict") == "The ghost won by 15.3 kg."
+  expect text_of(tab, "#best") == "Your best here is 15.3 kg in 5:03."
+
+  tab.click("Fish again")
+  expect tab.is_visible("Haul in") and tab.count(css("#ghost-catch")) == 0
+  head_home(tab)
+  expect tab.count(css("#verdict")) == 0
+}
+
+test "the same catch in less time beats the ghost, and is the next race's ghost" {
+  set_time_limit(5m)
+  (quicker, inputs) = piloted(delay: 2s)
+  Script.inputs = inputs
+  tab = race(trip_a())
+  wait(306s)
+  expect text_of(tab, "#verdict") == "You beat the ghost by 0.14 s."
+  expect text_of(tab, "#best") == "Your best catch here yet!"
+
+  // Every path is exactly what it would have been with no ghost.
+  expect stored_best(tab).record == Record(quicker) and Record(quicker).prizes[0].time == 27.76s
+  tab.click("Race your best")
+  expect ghost_around(tab, 27) == ["Ghost 0.0 kg", "Ghost 0.5 kg"]
+}
+
+test "the same catch in more time loses, and in the same time is a dead heat" {
+  set_time_limit(5m)
+  (delay, verdict) = each((5s, "The ghost won by 0.54 s."), (0s, "A dead heat."))
+  Script.inputs = piloted(delay: delay).1
+  tab = race(trip_a())
+  wait(307s)
+  expect text_of(tab, "#verdict") == verdict
+  expect text_of(tab, "#best") == "Your best here is 15.3 kg in 5:03."
+  expect stored_best(tab).record == trip_a()
+}
+
+test "a race keeps its ghost when it sets a new best itself" {
+  set_time_limit(5m)
+  Script.inputs = piloted().1
+  tab = race(trip_a(until: 52.72s))
+  wait(90s)
+  expect stored_best(tab).grams == 1500 and text_of(tab, "#ghost-catch") == "Ghost 1.0 kg"
+  head_home(tab)
+  expect text_of(tab, "#verdict") == "You beat the ghost by 0.5 kg."
+}
+
+test "a race keeps its ghost when another tab sets a new best" {
+  set_time_limit(5m)
+  first = race(trip_a())
+  first.click("Pause")
+
+  (quicker, inputs) = piloted(delay: 2s)
+  Script.inputs = inputs
+  second = open_tiny_game()
+  second.click("Race your best")
+  wait(306s)
+  expect text_of(second, "#best") == "Your best catch here yet!"
+  second.close()
+
+  Script.inputs = piloted().1
+  first.click("Keep fishing")
+  expect ghost_around(first, 26) == ["Ghost 0.0 kg", "Ghost 0.5 kg"]
+  wait(280s)
+  expect text_of(first, "#verdict") == "A dead heat."
+  expect text_of(first, "#best") == "Your best here is 15.3 kg in 5:02."
+  expect stored_best(first).record == Record(quicker)
+}
+
+test "two tabs that fish at once leave the first to a score as the best, and only it is praised" {
+  set_time_limit(5m)
+  Script.inputs = piloted().1
+  (first, second) = (open_tiny_game(), open_tiny_game())
+  Script.next_seed = 3
+  first.click("Push off")
+  wait(1s)
+  second.click("Push off")
+  wait(29s)
+  head_home(second)
+  expect text_of(second, "#best") == "Your best here is 0.5 kg in 0:26."
+  head_home(first)
+  expect text_of(first, "#best") == "Your best catch here yet!"
+  expect stored_best(second).record?.length().seconds() == 30
+}
