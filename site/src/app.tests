@@ -7,7 +7,7 @@ test "clicking about at random breaks nothing" with test_tabs {
 }
 
 test "Push off is in sight without scrolling, whichever way a phone is held" with test_tabs {
-  (width, height) = each((390, 700), (844, 390))
+  (width, height) = each((390, 700), (844, 390), (320, 640))
   tab = helpers.open_game()
   tab.resize(width, height)
   button = tab.bounding_box("Push off")

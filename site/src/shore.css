@@ -15,8 +15,8 @@ h1 { font-size: 2.9rem; line-height: 0.98; letter-spacing: -0.02em }
 h1 em { display: block; color: var(--rust); font-weight: 400 }
 .lede { font: italic 1.08rem var(--font-heading) }
 .choices { display: flex; gap: 0.4rem }
-.choices button { min-height: 2.9rem; padding-inline: 0.6rem; font-size: 0.86rem; white-space: normal }
-.choices .primary { flex: 1; font-size: 1.05rem; white-space: nowrap }
+.choices :global(button) { flex: 0 1 auto; min-height: 2.9rem; padding-inline: 0.6rem; font-size: 0.86rem; white-space: normal }
+.choices button.primary { flex: 1; font-size: 1.05rem; white-space: nowrap }
 .about-reef { margin-top: -0.3rem; font: italic 1rem var(--font-heading); text-align: center }
 
 .reefs { display: grid; grid-template-columns: repeat(3, 1fr); gap: 0.4rem }
