@@ -1,6 +1,7 @@
 // The state of the page, and the loop that moves it on.
 import ./bests { Standing }
 import ./controls
+import ./rules/ghost
 import ./rules/pilot
 import ./rules/record { Record, Score }
 import ./rules/reef { Reef }
@@ -24,10 +25,11 @@ pub var trip = Trip(reefs.all[0], 1)
 
 // The best trip as it was when this race began, whatever becomes of the best.
 pub var rival: Record? = none
+pub live ghost_now = ghost.at(try @rival, @trip.time)
 
 // A race has its ghost's reef, wind and fish, and the pilot has no ghost.
-tested claim if @rival is some(ghost) {
-  @phase != :ashore and ghost.reef_name == @trip.reef.name and ghost.seed == @trip.seed
+tested claim if @rival is some(rival) {
+  @phase != :ashore and rival.reef_name == @trip.reef.name and rival.seed == @trip.seed
 }
 
 // The player's trip as far as its last landing, or all of it once it has ended.

@@ -13,3 +13,5 @@
 text { fill: white; font-size: 20px; font-weight: 700; text-anchor: middle }
 polyline { stroke: var(--rust); stroke-width: 2 }
 #you { fill: var(--rust); stroke: white; stroke-width: 2.5 }
+.ghostly { fill: #ece2ff; stroke: #6c50b4; stroke-width: 2.5 }
+polyline.ghostly { stroke-dasharray: 4 4 }

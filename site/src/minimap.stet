@@ -31,6 +31,10 @@ pub view Minimap() {
           <text x={pool.water.center.x} y={pool.water.center.y + 7.0}>"{@fish_left[i]}"</text>
         }
       }
+      if game.ghost_now is some(ghost) {
+        <polyline class="ghostly" points={map.points([ghost.canoe, ghost.lure])}/>
+        <circle id="ghost" class="ghostly" cx={ghost.canoe.x} cy={ghost.canoe.y} r="7"/>
+      }
       <polyline points={map.points([@now.canoe, @now.lure])}/>
       <circle id="you" cx={@now.canoe.x} cy={@now.canoe.y} r="7"/>
     </ReefMap>

@@ -1,5 +1,10 @@
 import test_tabs { BoundingBox, BrowserTab, becomes_true, css, wait }
 import ./helpers { hold, push_off }
+import ./draw/camera { Camera }
+import ./rules/record { Record }
+import ./rules/reefs
+import ./rules/trip { Fix, Trip }
+import ./rules/vector { Vector }
 
 with test_tabs
 
@@ -62,4 +67,20 @@ test "the map gives way to the canoe when the window shrinks onto it, even durin
   expect opacity(tab) == 0.15
   wait(600ms)
   expect opacity(tab) == 0.92
+}
+
+test "the map doesn't give way to a ghost" {
+  tab = push_off()
+  box = tab.bounding_box(small_map)
+
+  // This ghost's canoe, kite and lure all rest behind the middle of the map.
+  middle = Vector { x: box.x + box.width / 2.0, y: box.y + box.height / 2.0 }
+  place = Camera(Trip(reefs.all[0], 3), 390.0, 700.0).water_at(middle)
+  a = helpers.trip_a(until: 30s)
+  track = a.track.map(fix => Fix { ..fix, canoe: place, kite: place, lure: place })
+  helpers.store_best(tab, Record { ..a, track })
+  helpers.head_home(tab)
+  tab.click("Race your best")
+  wait(1s)
+  expect helpers.center_of(tab, "#ghost").distance_to(place) < 0.01 and opacity(tab) == 0.92
 }

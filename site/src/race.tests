@@ -33,7 +33,7 @@ fn ghost_around(tab: BrowserTab, seconds: Int) -> List<Text> {
 test "a player who touches nothing loses by the ghost's whole catch, and is left alone by it" {
   set_time_limit(5m)
   tab = race(trip_a())
-  wait(90.2s)
+  wait(90s)
   expect text_of(tab, "#daylight") == "4:30 to sunset"
   expect text_of(tab, "#catch") == "0.0 kg 0 of 9 fish"
   expect text_of(tab, "#ghost-catch") == "Ghost 1.5 kg"
@@ -41,13 +41,23 @@ test "a player who touches nothing loses by the ghost's whole catch, and is left
   alone = piloted(delay: 6m, until: 90s).0
   expect center_of(tab, "#you") == alone.fix().canoe
   expect text_of(tab, ".advice") == advice.for_trip(alone).text
+  seen = center_of(tab, "#ghost")
+  expect seen == piloted(until: 90s).0.fix().canoe
+  expect seen.distance_to(center_of(tab, "#you")).round() == 119.0
+
+  tab.click("Pause")
+  wait(10s)
+  expect center_of(tab, "#ghost") == seen
+  tab.click("Keep fishing")
+  wait(1s)
+  expect center_of(tab, "#ghost") != seen
 
   head_home(tab)
   expect text_of(tab, "#verdict") == "The ghost won by 15.3 kg."
   expect text_of(tab, "#best") == "Your best here is 15.3 kg in 5:03."
 
   tab.click("Fish again")
-  expect tab.is_visible("Haul in") and tab.count(css("#ghost-catch")) == 0
+  expect tab.is_visible("Haul in") and tab.count(css("#ghost, #ghost-catch")) == 0
   head_home(tab)
   expect tab.count(css("#verdict")) == 0
 }
@@ -78,11 +88,15 @@ test "the same catch in more time loses, and in the same time is a dead heat" {
   expect stored_best(tab).record == trip_a()
 }
 
-test "a race keeps its ghost when it sets a new best itself" {
+test "the ghost leaves when its trip ends, and stays the same when the race sets a new best" {
   set_time_limit(5m)
   Script.inputs = piloted().1
   tab = race(trip_a(until: 52.72s))
-  wait(90s)
+  wait(52.6s)
+  expect tab.count(css("#ghost")) == 1
+  wait(200ms)
+  expect tab.count(css("#ghost")) == 0
+  wait(37.2s)
   expect stored_best(tab).grams == 1500 and text_of(tab, "#ghost-catch") == "Ghost 1.0 kg"
   head_home(tab)
   expect text_of(tab, "#verdict") == "You beat the ghost by 0.5 kg."

@@ -34,7 +34,7 @@ fn keep_painted(canvas: HTMLCanvasElement) {
     sharpness = min(window.device_pixel_ratio, 2.0)
     resize(canvas, lens.width * sharpness, lens.height * sharpness)
     pen.set_transform(sharpness, 0, 0, sharpness, 0, 0)
-    scene.paint(pen, lens, game.trip, scenery)
+    scene.paint(pen, lens, game.trip, game.ghost_now, scenery)
     painted = (lens, game.trip.time)
   }
 }

@@ -1,9 +1,10 @@
 import test_tabs { BrowserTab, TestColor, css, open_blank_tab, open_tab, wait }
 import ./draw/tackle
+import ./helpers
 import ./rules/pilot
 import ./rules/reefs
 import ./rules/trip { Trip }
-import ./rules/vector { Vector, polar }
+import ./rules/vector { Vector, polar, up }
 
 with test_tabs
 
@@ -135,4 +136,44 @@ test "the kite's streamer is painted where its cover says" {
     color = paint_at(tab, kite + part.center * scale)
     expect color.r > 230 and color.g < 130 and color.b < 110
   }
+}
+
+fn is_ghostly(color: TestColor) -> Bool {
+  color.b > 200 and color.r > 200 and color.b > color.g + 8
+}
+
+// Whether the ghost's pale violet is painted within a few pixels of one.
+fn is_haunted(tab: BrowserTab, pixel: Vector) -> Bool {
+  for step in -20..=20 {
+    if is_ghostly(paint_at(tab, pixel + polar(0.9, F64(step) * 0.75))) { return true }
+  }
+
+  false
+}
+
+test "a ghost's canoe, kite and lure are painted where its trip had them, in the player's own view" {
+  set_time_limit(5m)
+  tab = helpers.open_tiny_game()
+  helpers.store_best(tab, helpers.trip_a(until: 30s))
+  tab.click("Race your best")
+  wait(3.6s)
+  tab.resize(1280, 800, pixel_ratio: 2.0)
+  wait(400ms)
+
+  (then, alone) = (helpers.piloted(until: 4s).0.fix(), helpers.piloted(delay: 6m, until: 4s).0)
+  lens = Camera(alone, 1280.0, 800.0)
+  for place in [then.canoe, then.kite, then.lure] { expect is_haunted(tab, lens.project(place)) }
+  for (from, to) in [(then.canoe + up(1.0), then.kite), (then.kite, then.lure)] {
+    (middle, way) = (lens.project((from + to) / 2.0), lens.project(to) - lens.project(from))
+    var dashes = 0
+    for step in 0..22 {
+      if is_ghostly(paint_at(tab, middle + way.direction() * F64(step))) { dashes += 1 }
+    }
+
+    expect 6 <= dashes <= 16
+  }
+
+  // The player's kite is where it would be anyway, and is still yellow.
+  kite = paint_at(tab, lens.project(alone.fix().kite + Vector { x: 0.6 }))
+  expect kite.r > 200 and kite.b < 100 and not is_haunted(tab, lens.project(alone.fix().canoe))
 }

@@ -29,3 +29,15 @@ test "a skipping lure is heard, but not on the first screen, and not while it's 
   tab.click("Unmute")
   expect notes_heard() > 0
 }
+
+test "a ghost's skips, strike and landing aren't heard" with test_tabs, Speaker = Listener {} {
+  set_time_limit(5m)
+  tab = helpers.open_tiny_game()
+  helpers.store_best(tab, helpers.trip_a(until: 30s))
+  tab.click("Race your best")
+
+  // The player's own lure may splash as it settles.
+  wait(5s)
+  for _ in 0..5 { expect notes_heard() == 0 }
+  expect helpers.text_of(tab, "#ghost-catch") == "Ghost 0.5 kg"
+}

@@ -1,7 +1,7 @@
-// Paints one frame, from the seabed up. The picture depends on nothing but the trip.
+// Paints one frame, from the seabed up. The picture depends on nothing but the trip and its ghost.
 import browser
 import ../rules/reef { Reef }
-import ../rules/trip { Trip }
+import ../rules/trip { Fix, Trip }
 import ../rules/vector { Vector }
 import ./boat
 import ./brush { Pen }
@@ -9,6 +9,7 @@ import ./camera { Camera }
 import ./marks
 import ./needlefish
 import ./palms
+import ./phantom
 import ./seabed
 import ./surface
 import ./tackle
@@ -21,16 +22,16 @@ pub fn Scenery.new(pen: Pen, waters: Reef) -> Scenery {
   Scenery { floor: seabed.bake(waters), sunlight, rim: waters.outline() }
 }
 
-pub fn paint(pen: Pen, lens: Camera, outing: Trip, scenery: Scenery) {
+pub fn paint(pen: Pen, lens: Camera, outing: Trip, ghost: Fix?, scenery: Scenery) {
   pen.fill_style = seabed.ocean_color
   pen.fill_rect(0, 0, lens.width, lens.height)
   pen.line_cap = :round
   pen.line_join = :round
 
-  brush.on_water(pen, lens, () => {
-    paint_sea(pen, lens, outing, scenery)
-    paint_afloat(pen, outing)
-  })
+  // The ghost goes under all that's the player's.
+  brush.on_water(pen, lens, () => paint_sea(pen, lens, outing, scenery))
+  if ghost is some(now) { phantom.paint(pen, lens, now) }
+  brush.on_water(pen, lens, () => paint_afloat(pen, outing))
 
   palms.paint(pen, lens, outing)
   paint_evening(pen, lens, outing.time)

@@ -17,8 +17,8 @@ const landing_reach = 9.0
 
 pub data Input { paddle: Vector = Vector {}, reel: Reel = :hold }
 
-// Where the three were at one time, for the chart.
-pub data Fix { time: Duration, canoe: Vector, kite: Vector, lure: Vector, gait: Gait }
+// Where the three were at one time, for the chart and the ghost. `heading` is the canoe's.
+pub data Fix { time: Duration, canoe: Vector, kite: Vector, lure: Vector, gait: Gait, heading: F64 = 0.0 }
 
 pub type Happening =
   | skip
@@ -71,6 +71,7 @@ pub fn Trip.fix(self) -> Fix {
     kite: @rig.kite.position,
     lure: @rig.lure.body.position,
     gait: @rig.lure.gait,
+    heading: @canoe.heading,
   }
 }
 
