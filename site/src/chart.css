@@ -15,6 +15,10 @@ input { width: 100%; margin: 0 }
 .path.of-lure { stroke-width: 0.45 }
 .lines { stroke-width: 0.35; stroke-dasharray: 1 1 }
 .now { fill: currentColor; stroke: white; stroke-width: 0.5 }
+#ghost-paths { opacity: 0.4; stroke-dasharray: 2.5 2 }
+#ghost-now { opacity: 0.75 }
+#ghost-now .now { fill: #ece2ff; stroke: currentColor; stroke-width: 0.6 }
+#ghost-key { font: italic 0.9rem var(--font-heading); text-align: center }
 
 text {
   fill: var(--ink);

@@ -1,7 +1,8 @@
-// The chart of all three paths, with a slider that goes back over the trip.
+// The chart of all three paths, and of a ghost's, with a slider that goes back over the trip.
 import page
 import extra/zoomable { Zoom, Zoomable }
 import ./map { ReefMap }
+import ./rules/ghost
 import ./rules/lettering { Label }
 import ./rules/logbook { Traveler }
 import ./rules/lure { Gait }
@@ -11,12 +12,12 @@ import ./rules/trip { Fix }
 import ./rules/vector { Vector }
 import ./words
 
-pub view Chart(waters: Reef, outing: Record) {
+pub view Chart(waters: Reef, outing: Record, rival: Record?) {
   var moment: Int = outing.track.size - 1
   var zoom = Zoom()
   var pixels = 0.0
   live now = outing.track[@moment]
-  live edges = logbook.bounds_for(outing.track)
+  live edges = logbook.bounds_for(outing.track + (rival?.track else []))
   live size = lettering.size_for(@edges, @pixels * @zoom.scale)
 
   <figure on.mount={await page.watch_rect("figure", box => @pixels = box?.width else 0.0)}>
@@ -27,23 +28,15 @@ pub view Chart(waters: Reef, outing: Record) {
         bounds={@edges}
       >
         <WindRose angle={waters.wind.angle} size={@size}/>
-        for traveler in Traveler.all {
-          <polyline
-            class="path of-{traveler.name}"
-            points={map.points(traveler.path(outing.track))}
-          />
+        if rival is some(earlier) {
+          <g id="ghost-paths"><Paths track={earlier.track}/></g>
         }
+        <g id="paths"><Paths track={outing.track}/></g>
         <Labels labels={lettering.labels(waters.pools, outing, @edges, @size)} size={@size}/>
-        <polyline class="lines" points={map.points([@now.canoe, @now.kite, @now.lure])}/>
-        for traveler in Traveler.all {
-          place = traveler.place(@now)
-          <circle
-            class="now of-{traveler.name}"
-            cx={place.x}
-            cy={place.y}
-            r={2.6 - F64(Int(traveler)) * 0.6}
-          />
+        if rival is some(earlier) and ghost.at(earlier, @now.time) is some(then) {
+          <g id="ghost-now"><Dots fix={then}/></g>
         }
+        <g id="now"><Dots fix={@now}/></g>
       </ReefMap>
     </Zoomable>
     <ul class="key" id="distances">
@@ -54,6 +47,9 @@ pub view Chart(waters: Reef, outing: Record) {
         </li>
       }
     </ul>
+    if rival is not none {
+      <p id="ghost-key">"The faint, dashed paths are the ghost's."</p>
+    }
     <label>
       <span id="moment">"Retrace the trip: {words.clock(@now.time)}"</span>
       <input
@@ -66,6 +62,25 @@ pub view Chart(waters: Reef, outing: Record) {
     </label>
     <Spells track={outing.track}/>
   </figure>
+}
+
+view Paths(track: List<Fix>) {
+  for traveler in Traveler.all {
+    <polyline class="path of-{traveler.name}" points={map.points(traveler.path(track))}/>
+  }
+}
+
+view Dots(fix: Fix) {
+  <polyline class="lines" points={map.points([fix.canoe, fix.kite, fix.lure])}/>
+  for traveler in Traveler.all {
+    place = traveler.place(fix)
+    <circle
+      class="now of-{traveler.name}"
+      cx={place.x}
+      cy={place.y}
+      r={2.6 - F64(Int(traveler)) * 0.6}
+    />
+  }
 }
 
 view WindRose(angle: F64, size: F64) {

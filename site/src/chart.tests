@@ -1,5 +1,5 @@
 import test_tabs { BoundingBox, BrowserTab, css, wait }
-import ./helpers { open_game, store_best }
+import ./helpers { center_of, open_game, store_best, text_of }
 import ./rules/pilot
 import ./rules/reefs
 import ./rules/trip { Trip }
@@ -60,4 +60,51 @@ test "on a phone, the chart's names and numbers can be read without zooming" {
   tab.click("Zoom in")
   wait(1s)
   expect_readable(tab, outing.shoal.fish.size)
+}
+
+fn points(tab: BrowserTab, selector: Str) -> Text? { tab.attribute(css(selector), "points") }
+
+// Races a ghost for ten seconds without touching anything.
+fn race_home(rival: Record) -> BrowserTab {
+  tab = helpers.open_tiny_game()
+  store_best(tab, rival)
+  tab.click("Race your best")
+  wait(10s)
+  helpers.head_home(tab)
+  tab
+}
+
+test "a race's chart has the whole of the ghost's paths, and the slider and figures are the player's" {
+  set_time_limit(5m)
+  a = helpers.trip_a()
+  tab = race_home(a)
+  for traveler in Traveler.all {
+    expect points(tab, "#ghost-paths .of-{traveler.name}") == map.points(traveler.path(a.track))
+  }
+
+  alone = helpers.piloted(delay: 6m, until: 10s).0
+  expect points(tab, "#paths .of-kite") == map.points(Traveler.kite.path(alone.track))
+  expect tab.texts(css("#distances li"))
+    == Traveler.all.map(traveler => "{traveler.title} {traveler.meters(alone.track)} m")
+  expect text_of(tab, "#gaits li") == "Sinking 0:10 Skipping 0:00 Flying 0:00 Fish on 0:00"
+  expect tab.count(css(".strike")) == 0 and tab.attribute("Retrace the trip", "max") == "40"
+  for moment in [40, 20] {
+    tab.type("Retrace the trip", "{moment}")
+    for traveler in Traveler.all {
+      dot = ".now.of-{traveler.name}"
+      expect center_of(tab, "#now {dot}") == traveler.place(alone.track[moment]).level()
+      expect center_of(tab, "#ghost-now {dot}") == traveler.place(a.track[moment]).level()
+    }
+  }
+}
+
+test "the chart grows to take in a ghost that went out to sea, which leaves when its trip ends" {
+  a = helpers.trip_a(until: 30s)
+  far = Fix { ..a.track[20], lure: Vector { x: 200.0, y: -130.0 } }
+  tab = race_home(Record { ..a, track: a.track[..20] + [far] })
+  expect tab.attribute(picture, "viewBox") == "-165 -134 369 244"
+  for (moment, ghosts) in [("20", 1), ("21", 0)] {
+    tab.type("Retrace the trip", moment)
+    expect tab.count(css("#ghost-now")) == ghosts
+  }
 }

@@ -11,7 +11,7 @@ import ./words
 pub view Homecoming(outing: Trip) {
   live whole = Record(outing)
 
-  <Account heading={headline(outing)} waters={outing.reef} outing={@whole}>
+  <Account heading={headline(outing)} waters={outing.reef} outing={@whole} rival={game.rival}>
     if game.rival is some(rival) {
       <p id="verdict">{announce(ghost.verdict(@whole.score(), rival.score()))}</p>
     }
@@ -73,7 +73,7 @@ table warning(is_weight_unsaved: Bool, standing: Standing) -> Str? {
 }
 
 // `children` go below the catch.
-view Account(heading: Str, waters: Reef, outing: Record, children: view()) {
+view Account(heading: Str, waters: Reef, outing: Record, children: view(), rival: Record? = none) {
   <div class="homecoming">
     <section class="paper">
       <div class="account">
@@ -88,7 +88,7 @@ view Account(heading: Str, waters: Reef, outing: Record, children: view()) {
         </p>
         children()
       </div>
-      <Chart waters={waters} outing={outing}/>
+      <Chart waters={waters} outing={outing} rival={rival}/>
     </section>
   </div>
 }
