@@ -7,7 +7,7 @@ import ./record { Record, Score }
 pub type Best { pub readonly grams: Int, pub readonly record: Record? = none }
   // The weight is that trip's own, and the time, the chart and the ghost have nowhere else to come
   // from.
-  claim if @record is some(kept) { kept.grams() == @grams }
+  claim if @record is some(kept) { kept.prizes.sum(prize => prize.grams) == @grams }
 
 Best is Bytes
 
