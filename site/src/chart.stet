@@ -15,12 +15,12 @@ import ./words
 pub view Chart(waters: Reef, outing: Record, rival: Record?) {
   var moment: Int = outing.track.size - 1
   var zoom = Zoom()
-  var pixels = 0.0
+  var pixels = F64.infinity()  // The lettering has its usual size until the chart is measured.
   live now = outing.track[@moment]
   live edges = logbook.bounds_for(outing.track + (rival?.track else []))
   live size = lettering.size_for(@edges, @pixels * @zoom.scale)
 
-  <figure on.mount={await page.watch_rect("figure", box => @pixels = box?.width else 0.0)}>
+  <figure on.mount={await page.watch_rect("figure", box => @pixels = box?.width else @pixels)}>
     <Zoomable label="Chart" zoom={edit @zoom}>
       <ReefMap
         waters={waters}
