@@ -1,6 +1,7 @@
 import test_tabs { BrowserTab, css, role, wait }
 import ./helpers {
-  Scripted, all_stored, head_home, open_tiny_game, piloted, store_best, stored_best, text_of, trip_a,
+  Scripted, all_stored, head_home, open_tiny_game, piloted, store_best, stored_best, text_of,
+  trip_a,
 }
 import ./rules/record { Prize, Record }
 import ./script { Script }

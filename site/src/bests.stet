@@ -19,13 +19,9 @@ pub live is_unsaved = @saved.has_failed
 var trips = read_all()
 live _other_tabs = storage.watch(trip_prefix, on.outside_change: @trips = read_all())
 
-live by_reef = Map.of(reefs.all, waters => {
-  var kept = @trips[waters.name]
-  kept.raise_to(weight_at(waters.name))
-  (waters.name, kept)
-})
-
-pub fn at(reef_name: Str) -> Best { @by_reef[reef_name] }
+pub fn at(reef_name: Str) -> Frozen<Best> {
+  best.raised_to(@trips[reef_name], weight_at(reef_name))
+}
 
 // The weight that would be left if the reef's trip were lost.
 pub fn weight_at(reef_name: Str) -> Int { @saved.value.grams_by_reef.get(reef_name) else 0 }
@@ -43,9 +39,9 @@ pub fn offer(outing: Record, own_best: Score?) -> Standing {
   // Another tab may have saved something that this one hasn't heard of.
   name = outing.reef_name
   earlier = read_trip(name)
-  var kept = copy earlier
-  kept.raise_to(save_weight(name, max(outing.grams(), earlier.grams)))
   @trips[name] = earlier
+  earlier_weight = save_weight(name, max(outing.grams(), earlier.grams))
+  var kept = best.raised_to(earlier, earlier_weight).into_owned()
   if not kept.offer(outing, own_best) { return :not_best }
 
   is_saved = save_trip(name, kept)
@@ -58,19 +54,19 @@ pub fn offer(outing: Record, own_best: Score?) -> Standing {
   if earlier.record?.score() == outing.score() { :kept_to_last_landing } else { :not_kept }
 }
 
-fn read_all() -> Map<Text, Best> {
+fn read_all() -> Map<Text, Frozen<Best>> {
   Map.of(reefs.all, waters => (waters.name, read_trip(waters.name)))
 }
 
-fn read_trip(reef_name: Str) -> Best {
-  text = Storage.get(:local, "{trip_prefix}{reef_name}") else return Best()
-  best.from_text(text, reef_name) else Best()
+fn read_trip(reef_name: Str) -> Frozen<Best> {
+  text = Storage.get(:local, "{trip_prefix}{reef_name}") else ""
+  Frozen.of(best.from_text(text, reef_name) else Best())
 }
 
 // Returns false if there's no room, and then what was there stays.
 fn save_trip(reef_name: Text, kept: Best) -> Bool {
   is_saved = Storage.set(:local, "{trip_prefix}{reef_name}", kept.to_text(reef_name))
-  if is_saved { @trips[reef_name] = kept }
+  if is_saved { @trips[reef_name] = Frozen.of(kept) }
   is_saved
 }
 

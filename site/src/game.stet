@@ -45,7 +45,9 @@ tested claim if @phase != :ashore {
 }
 
 // Nor is it slower at the same weight, unless this trip couldn't be saved.
-tested claim if @phase != :ashore and @standing != :not_kept and @trip.shoal.landings.last() is some(last) {
+tested claim if @phase != :ashore
+    and @standing != :not_kept
+    and @trip.shoal.landings.last() is some(last) {
   best = bests.at(@trip.reef.name)
   best.grams > @trip.shoal.grams_landed() or (best.time() is some(time) and time <= last.time)
 }

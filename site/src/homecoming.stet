@@ -34,9 +34,7 @@ pub view Homecoming(outing: Trip) {
 
 pub view BestTrip(outing: Record, on.close) {
   <Account heading="Your best trip" waters={game.waters} outing={outing}>
-    <p id="best">
-      "{words.kilograms(outing.grams())} in {words.clock(outing.score().time)}"
-    </p>
+    <p id="best">"{words.kilograms(outing.grams())} in {words.clock(outing.score().time)}"</p>
     <div class="row">
       <RaceButton/>
       <button on.click={on.close()}>"Choose a reef"</button>
@@ -66,10 +64,10 @@ fn amount(margin: Margin) -> Text {
 }
 
 table warning(is_weight_unsaved: Bool, standing: Standing) -> Str? {
-  true | _ => "Your bests couldn't be saved on this device."
-  _ | :not_kept => "The weight is saved, but this trip couldn't be kept on this device."
-  _ | :kept_to_last_landing => "This trip couldn't be kept beyond its last landing on this device."
-  _ | _ => none
+  true | _                     => "Your bests couldn't be saved on this device."
+  _    | :not_kept             => "The weight is saved, but this trip couldn't be kept on this device."
+  _    | :kept_to_last_landing => "This trip couldn't be kept beyond its last landing on this device."
+  _    | _                     => none
 }
 
 // `children` go below the catch.

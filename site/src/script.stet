@@ -11,5 +11,7 @@ pub data Unscripted {}
 
 pub Unscripted is Script {
   fn seed(self) -> Int { Random.below(1_000_000) }
-  fn moves(self, held: Input, _from: Duration, ticks: Int) -> List<Input> { List.filled(ticks, held) }
+  fn moves(self, held: Input, _from: Duration, ticks: Int) -> List<Input> {
+    List.filled(ticks, held)
+  }
 }

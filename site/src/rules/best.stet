@@ -17,14 +17,15 @@ pub fn Best.new(grams: Int = 0) -> Best { Best { grams } }
 pub fn Best.time(self) -> Duration? { @record?.score().time }
 
 // Takes in the weight that's saved apart. If that's heavier, this trip isn't the one that set it.
-pub fn Best.raise_to(edit self, grams: Int) {
-  claim if grams > old @grams {
-    @grams == grams and @record is none
+// A trip is large, so it's shared and not copied.
+pub fn raised_to(kept: Frozen<Best>, grams: Int) -> Frozen<Best> {
+  claim if grams > kept.grams {
+    result.grams == grams and result.record is none
   } else {
-    identical(self, old self)
+    identical(result, kept)
   }
 
-  if grams > @grams { self = Best(grams) }
+  if grams > kept.grams { Frozen.of(Best(grams)) } else { kept }
 }
 
 pub fn Best.is_beaten_by(self, score: Score) -> Bool {

@@ -23,11 +23,11 @@ test "a best with no trip is set by a catch that equals it, but never by an empt
   (empty, one_fish) = (Record(piloted(until: 5s).0), Record(piloted(until: 30s).0))
   var best = Best()
   expect not best.offer(empty, none) and best == Best()
-  best.raise_to(500)
+  best = raised_to(Frozen.of(best), 500).into_owned()
   expect best.offer(one_fish, none) and best.time() == 26.55s
-  best.raise_to(500)
+  best = raised_to(Frozen.of(best), 500).into_owned()
   expect best.record == one_fish
-  best.raise_to(600)
+  best = raised_to(Frozen.of(best), 600).into_owned()
   expect best.time() is none and not best.offer(one_fish, one_fish.score())
 }
 

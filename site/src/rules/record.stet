@@ -56,4 +56,6 @@ pub fn Record.grams(self) -> Int { @prizes.sum(prize => prize.grams) }
 // A catch's weight, and its time, which is that of its last landing.
 pub data Score { grams: Int, time: Duration }
 
-pub fn Record.score(self) -> Score { Score { grams: @grams(), time: @prizes.last()?.time else 0s } }
+pub fn Record.score(self) -> Score {
+  Score { grams: @grams(), time: @prizes.last()?.time else 0s }
+}

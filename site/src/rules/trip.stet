@@ -18,7 +18,14 @@ const landing_reach = 9.0
 pub data Input { paddle: Vector = Vector {}, reel: Reel = :hold }
 
 // Where the three were at one time, for the chart and the ghost. `heading` is the canoe's.
-pub data Fix { time: Duration, canoe: Vector, kite: Vector, lure: Vector, gait: Gait, heading: F64 = 0.0 }
+pub data Fix {
+  time: Duration,
+  canoe: Vector,
+  kite: Vector,
+  lure: Vector,
+  gait: Gait,
+  heading: F64 = 0.0,
+}
 
 pub type Happening =
   | skip
