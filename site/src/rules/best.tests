@@ -89,3 +89,11 @@ test "of trips that overlap, the best belongs to the first that reached the best
     if deed is :end_trip(_) { outing = Outing { record: Record { ..start, seed: 3 + i } } }
   }
 }
+
+test "the longest trip is kept in under 230 KB" {
+  var outing = Trip(reefs.all[0], 3)
+  while outing.ending is none { outing.advance(trip.Input {}) }
+  longest = best_of(Record { ..Record(outing), prizes: Record(piloted().0).prizes })
+  text = longest.to_text("Home Lagoon")
+  expect outing.time == 6m and text.size < 230_000 and from_text(text, "Home Lagoon") == longest
+}
