@@ -1,6 +1,7 @@
 // The state of the page, and the loop that moves it on.
 import ./bests { Standing }
 import ./controls
+import ./rules/credit { Credit }
 import ./rules/ghost
 import ./rules/pilot
 import ./rules/record { Record, Score }
@@ -33,7 +34,7 @@ tested claim if @rival is some(rival) {
 }
 
 // The player's trip as far as its last landing, or all of it once it has ended.
-var so_far: Record? = none
+pub var so_far = Credit()
 
 // The best that this trip has set, unless it was found to have been beaten since.
 var own_best: Score? = none
@@ -56,7 +57,7 @@ pub fn go_ashore(chosen: Reef) {
   @waters = chosen
   @trip = Trip(chosen, 1)
   @rival = none
-  @so_far = none
+  @so_far = Credit()
   @phase = :ashore
 }
 
@@ -65,7 +66,7 @@ pub fn set_out(rival: Record? = none) {
   controls.release_all()
   @trip = Trip(@waters, rival?.seed else Script.seed())
   @rival = rival
-  @so_far = none
+  @so_far = Credit()
   @own_best = none
   @standing = :not_best
   @phase = :fishing
@@ -87,20 +88,20 @@ pub fn head_home() {
 
 // Since the last landing, another tab may have beaten the catch, or full storage may have room.
 fn come_home() {
-  @so_far = Record(@trip)
+  @so_far.extend(@trip)
   offer_catch()
   @phase = :home
 }
 
 fn offer_catch() {
-  outing = @so_far else return
+  outing = @so_far.record else return
   @standing = bests.offer(outing, @own_best)
   @own_best = if @standing == :not_best { none } else { outing.score() }
 }
 
 // What was saved can be damaged, or lost to another tab that saves at the same moment.
 task restore_catch {
-  run while @so_far is some(outing) and bests.is_behind(outing)
+  run while @so_far.record is some(outing) and bests.is_behind(outing)
   restart on bests.weight_at(@waters.name)
 
   offer_catch()
@@ -126,7 +127,7 @@ fn play(ticks: Int) {
     landed = @trip.shoal.landings.size
     @trip.advance(input)
     if @trip.shoal.landings.size > landed {
-      @so_far = Record(@trip)
+      @so_far.extend(@trip)
       offer_catch()
     }
   }
