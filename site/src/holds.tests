@@ -26,3 +26,41 @@ test "the newest finger on the water steers, and one that's only hovering doesn'
   held.release(:pointer(3))
   expect held.pixel() == Vector { x: 20.0 }
 }
+
+const haul_key = KeyEvent { key: "z", code: "KeyZ" }
+const haul_key_repeating = KeyEvent { ..haul_key, repeat: true }
+
+test "what's let go for the pilot stays let go, even once he has stopped, until it's pressed anew" {
+  var held = Holds()
+  expect held.press_key(haul_key)
+  held.press(:pointer(1), :water(Vector { x: 1.0 }))
+  for _ in 0..2 {
+    held.call_pilot()
+    expect held.press_key(haul_key_repeating)
+    held.drag(1, Vector { x: 2.0 })
+    expect held.is_piloted and held.reel() == :hold and held.pixel() is none
+
+    held.take_over()
+    expect held.press_key(haul_key_repeating)
+    held.drag(1, Vector { x: 3.0 })
+    expect held.reel() == :hold and held.pixel() is none
+  }
+
+  held.call_pilot()
+  expect held.press_key(haul_key) and not held.is_piloted and held.reel() == :haul_in
+
+  // As ever, a key that's held through a pause takes hold again when it repeats.
+  held.release_all()
+  expect held.press_key(haul_key_repeating) and held.reel() == :haul_in
+}
+
+test "a key that neither paddles nor works the reel leaves the pilot in charge" {
+  var held = Holds()
+  held.call_pilot()
+  other = each(
+    KeyEvent { key: "m", code: "KeyM" },
+    KeyEvent { ..haul_key, ctrl: true },
+    KeyEvent { ..haul_key, meta: true },
+  )
+  expect not held.press_key(other) and held.is_piloted
+}
