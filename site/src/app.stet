@@ -32,6 +32,8 @@ fn press_key(event: KeyEvent) {
     // Otherwise this same Escape would close the dialog that it opens.
     event.prevent_default()
     game.pause()
+  } else if is_pilot_key(event) {
+    controls.toggle_pilot()
   } else {
     controls.press_key(event)
   }
@@ -40,6 +42,10 @@ fn press_key(event: KeyEvent) {
 // A key that's held counts only once.
 fn is_pause_key(event: KeyEvent) -> Bool {
   event.key.lower_ascii() is "escape" | "p" and not (event.repeat or event.ctrl or event.meta)
+}
+
+fn is_pilot_key(event: KeyEvent) -> Bool {
+  event.key.lower_ascii() == "h" and not (event.repeat or event.ctrl or event.meta or event.alt)
 }
 
 // The dialog hears Escape by itself, so the one that opened it would close it as soon as it

@@ -1,6 +1,6 @@
 // What the player is holding down: keys, pointers on the water, and the reel's buttons.
 import ./draw/camera
-import ./holds { Holder, Holds }
+import ./holds { Holds }
 import ./rules/rig { Reel }
 import ./rules/trip { Input, Trip }
 import ./rules/vector { Vector }
@@ -11,6 +11,7 @@ const full_effort_distance = 12.0
 var held = Holds()
 
 pub live reel = @held.reel()
+pub live is_piloted = @held.is_piloted
 
 pub fn input_for(outing: Trip) -> Input {
   by_keys = @held.way()
@@ -36,8 +37,21 @@ pub fn drag_water(event: PointerEvent) { @held.drag(event.id, pixel_of(event)) }
 
 fn pixel_of(event: PointerEvent) -> Vector { Vector { x: event.x, y: event.y } }
 
-pub fn press_button(holder: Holder, button: Reel) { @held.press(holder, :reel(button)) }
+pub fn press_button(event: PointerEvent, button: Reel) {
+  if event.button == 0 { @held.press(:pointer(event.id), :reel(button)) }
+}
+
+pub fn press_key_on_button(event: KeyEvent, button: Reel) {
+  if event.key is " " | "Enter" { @held.hold_by_key(event, :reel(button)) }
+}
 
 pub fn release_pointer(event: PointerEvent) { @held.release(:pointer(event.id)) }
 
-pub fn release_all() { @held = Holds() }
+pub fn release_all() { @held.release_all() }
+
+pub fn toggle_pilot() {
+  if @held.is_piloted { @held.take_over() } else { @held.call_pilot() }
+}
+
+// The player is in charge, and holds nothing.
+pub fn reset() { @held = Holds() }

@@ -5,7 +5,6 @@ import ./words
 import ./advice
 import ./controls
 import ./game
-import ./holds
 import ./minimap { Minimap }
 import ./rules/ghost
 import ./rules/rig { Reel }
@@ -88,13 +87,11 @@ view ReelButton(reel: Reel, label: Str, shortcut: Str) {
     class="plain"
     class.held={controls.reel == reel}
     aria-label={label}
-    on.pointerdown={if event.button == 0 { controls.press_button(:pointer(event.id), reel) }}
+    on.pointerdown={controls.press_button(event, reel)}
     on.pointerup={controls.release_pointer(event)}
     on.pointerleave={controls.release_pointer(event)}
     on.pointercancel={controls.release_pointer(event)}
-    on.keydown={
-      if event.key is " " | "Enter" { controls.press_button(holds.holder_of(event), reel) }
-    }
+    on.keydown={controls.press_key_on_button(event, reel)}
     on.contextmenu={event.prevent_default()}
   >
     {label}

@@ -33,24 +33,28 @@ tested claim if @rival is some(rival) {
   @phase != :ashore and rival.reef_name == @trip.reef.name and rival.seed == @trip.seed
 }
 
-// The player's trip as far as its last landing, or all of it once it has ended.
+// The player's trip as far as its last landing, or all of it once it has ended or the pilot has
+// made a move.
 pub var so_far = Credit()
+
+// What was landed before the pilot made any move.
+pub live own_catch = if @so_far.is_closed and @so_far.record is some(own) {
+  own.score()
+} else {
+  Score { grams: @trip.shoal.grams_landed(), time: @trip.shoal.landings.last()?.time else 0s }
+}
 
 // The best that this trip has set, unless it was found to have been beaten since.
 var own_best: Score? = none
 pub var standing = Standing.not_best
 
 // The page can be closed after any frame, so a reef's best is never behind the player's catch.
-tested claim if @phase != :ashore {
-  bests.weight_at(@trip.reef.name) >= @trip.shoal.grams_landed()
-}
+tested claim if @phase != :ashore { bests.weight_at(@trip.reef.name) >= @own_catch.grams }
 
 // Nor is it slower at the same weight, unless this trip couldn't be saved.
-tested claim if @phase != :ashore
-    and @standing != :not_kept
-    and @trip.shoal.landings.last() is some(last) {
+tested claim if @phase != :ashore and @standing != :not_kept and @own_catch.grams > 0 {
   best = bests.at(@trip.reef.name)
-  best.grams > @trip.shoal.grams_landed() or (best.time() is some(time) and time <= last.time)
+  best.grams > @own_catch.grams or (best.time() is some(time) and time <= @own_catch.time)
 }
 
 pub fn go_ashore(chosen: Reef) {
@@ -63,7 +67,7 @@ pub fn go_ashore(chosen: Reef) {
 
 pub fn set_out(rival: Record? = none) {
   sound.wake()
-  controls.release_all()
+  controls.reset()
   @trip = Trip(@waters, rival?.seed else Script.seed())
   @rival = rival
   @so_far = Credit()
@@ -123,7 +127,15 @@ task run_trip {
 
 fn play(ticks: Int) {
   earlier = @trip.time
-  for input in Script.moves(controls.input_for(@trip), earlier, ticks) {
+  if controls.is_piloted { follow_pilot(ticks) } else { follow_player(ticks) }
+  for note in tune.notes_since(@trip, earlier) { sound.play(note) }
+  if @trip.ending is not none { come_home() }
+}
+
+fn follow_player(ticks: Int) {
+  claim never uses pilot.steer
+
+  for input in Script.moves(controls.input_for(@trip), @trip.time, ticks) {
     landed = @trip.shoal.landings.size
     @trip.advance(input)
     if @trip.shoal.landings.size > landed {
@@ -131,9 +143,17 @@ fn play(ticks: Int) {
       offer_catch()
     }
   }
+}
 
-  for note in tune.notes_since(@trip, earlier) { sound.play(note) }
-  if @trip.ending is not none { come_home() }
+fn follow_pilot(ticks: Int) {
+  // The trip has stopped counting toward the best before he makes any move.
+  claim before Trip.advance(_, _) { Credit.close called }
+  claim never uses bests.offer
+
+  for _ in 0..ticks {
+    @so_far.close(@trip)
+    @trip.advance(pilot.steer(@trip))
+  }
 }
 
 fn demonstrate(ticks: Int) {

@@ -123,6 +123,13 @@ pub fn store_best(tab: BrowserTab, outing: Record, is_heard: Bool = true) {
   tab.store(:local, "best/{name}", kept.to_text(name), is_heard: is_heard)
 }
 
+pub fn race(best: Record) -> BrowserTab {
+  tab = open_tiny_game()
+  store_best(tab, best)
+  tab.click("Race your best")
+  tab
+}
+
 pub fn stored_best(tab: BrowserTab) -> Best {
   text = tab.stored(:local, "best/Home Lagoon") else return Best()
   best.from_text(text, "Home Lagoon") else panic("the best can't be read")

@@ -2,20 +2,13 @@ import test_tabs { BrowserTab, css, wait }
 import ./advice
 import ./words
 import ./helpers {
-  Scripted, center_of, head_home, open_tiny_game, piloted, store_best, stored_best, text_of, trip_a,
+  Scripted, center_of, head_home, open_tiny_game, piloted, race, stored_best, text_of, trip_a,
 }
 import ./rules/record { Record }
 import ./script { Script }
 
 // Any trip but a race gets another seed than trip A's.
 with test_tabs, Script = Scripted { next_seed: 77 }
-
-fn race(best: Record) -> BrowserTab {
-  tab = open_tiny_game()
-  store_best(tab, best)
-  tab.click("Race your best")
-  tab
-}
 
 // The ghost's catch as this second of the trip begins, and as the next does.
 fn ghost_around(tab: BrowserTab, seconds: Int) -> List<Text> {

@@ -1,0 +1,76 @@
+// What becomes of a reef's best when the pilot has a hand in a trip.
+import test_tabs { BrowserTab, css, wait }
+import ./helpers {
+  Scripted, all_stored, head_home, open_tiny_game, piloted, race, stored_best, text_of, trip_a,
+}
+import ./rules/record { Record }
+import ./script { Script }
+
+with test_tabs, Script = Scripted {}
+
+// Whoever is in charge, the moves are trip A's.
+fn push_off_on_a() -> BrowserTab {
+  Script.inputs = piloted(until: 90s).1
+  tab = open_tiny_game()
+  tab.click("Push off")
+  tab
+}
+
+test "the pilot's fish set no best, and nor does one that he hooks for the player to land" {
+  set_time_limit(5m)
+  tab = push_off_on_a()
+  tab.press("h")
+  wait(52s)
+  tab.press("h")
+  wait(2s)
+  expect text_of(tab, "#catch") == "1.0 kg 2 of 9 fish"
+  head_home(tab)
+  expect tab.count(css("#best")) == 0 and stored_best(tab).grams == 0
+  tab.reload()
+  expect tab.texts(css(".reefs small"))[0] == "No catch yet"
+}
+
+test "the pilot doesn't beat a best by being quicker" {
+  set_time_limit(5m)
+  tab = race(Record(piloted(delay: 2s, until: 28s).0))
+  earlier = all_stored(tab)
+  tab.press("h")
+  wait(28s)
+  head_home(tab)
+  expect text_of(tab, "#best") == "Your best here is 0.5 kg in 0:27." and all_stored(tab) == earlier
+}
+
+test "what the player landed before the call is kept, with none of the pilot's fish or paths" {
+  set_time_limit(5m)
+  tab = push_off_on_a()
+  wait(30s)
+  tab.press("h")
+  wait(30s)
+  expect stored_best(tab).record == trip_a(until: 26.55s)
+
+  // Even when it has to be saved again.
+  tab.store(:local, "best/Home Lagoon", "AAAA")
+  wait(400ms)
+  expect stored_best(tab).record == trip_a(until: 30s)
+
+  tab.press("h")
+  wait(25.6s)
+  head_home(tab)
+  expect text_of(tab, "#total") == "1.5 kg 3 of 9 fish"
+  expect text_of(tab, "#best") == "Your best catch here yet!"
+  expect stored_best(tab).record == trip_a(until: 30s)
+  expect tab.stored(:local, "bests") == `{"grams_by_reef":{"Home Lagoon":500}}`
+}
+
+test "a call costs nothing if it's taken back before he moves, or was made in an earlier trip" {
+  set_time_limit(5m)
+  tab = push_off_on_a()
+  tab.press("h")
+  wait(1s)
+  head_home(tab)
+  tab.click("Fish again")
+  wait(1s)
+  for _ in 0..2 { tab.press("h") }
+  wait(27s)
+  expect stored_best(tab).record == trip_a(until: 26.55s)
+}
