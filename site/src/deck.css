@@ -1,6 +1,6 @@
 .glass { border-radius: 0.9rem; background: rgb(8 36 54 / 0.84); color: #fffbea }
 
-.tally, .corner, .helm { position: absolute; -webkit-user-select: none; user-select: none }
+.bow, .corner, .helm { position: absolute; -webkit-user-select: none; user-select: none }
 .corner { top: 0.75rem; right: 0.75rem; display: flex; gap: 0.4rem }
 .corner button { display: grid; place-content: center; width: 2.75rem; height: 2.75rem }
 
@@ -41,12 +41,31 @@
   font-variant-numeric: tabular-nums;
 }
 
-.tally { top: 0.75rem; left: 0.75rem; display: grid; grid-template-columns: auto auto; gap: 0.2rem 1.2rem; padding: 0.55rem 1rem; pointer-events: none }
+.bow { top: 0.75rem; left: 0.75rem; display: grid; justify-items: start; gap: 0.4rem; pointer-events: none }
+
+.tally { display: grid; grid-template-columns: auto auto; gap: 0.2rem 1.2rem; padding: 0.55rem 1rem }
 .tally p { display: grid }
 .tally strong { font: 700 1.5rem/1.15 var(--font-heading); font-variant-numeric: tabular-nums }
 .tally small { color: #bcd6df }
 #ghost-catch { grid-column: 1 / -1; color: #e6dcff; font: italic 1.05rem var(--font-heading) }
 .tally .late strong { color: #ffa483 }
+
+/* A stray press would end a try for the best, so this is well away from the reel's buttons. */
+.pilot { display: grid; justify-items: start; gap: 0.4rem }
+.pilot kbd { color: inherit }
+
+.pilot button {
+  display: flex;
+  align-items: center;
+  gap: 0.5rem;
+  height: 2.75rem;
+  padding: 0 1rem;
+  font-weight: 600;
+  pointer-events: auto;
+  touch-action: none;
+}
+
+#piloted { padding: 0.3rem 0.7rem; font: italic 1rem/1.25 var(--font-heading) }
 
 .advice { padding: 0.45rem 1rem; font: 1.15rem/1.25 var(--font-heading); text-align: center }
 .tone-good { background: var(--gold); color: var(--ink) }
@@ -76,4 +95,9 @@
   .reel { padding: 0.3rem }
   .reel button { min-height: 3.2rem }
   .dial { gap: 0.1rem }
+}
+
+/* On the smallest such phone, the advice leaves no room for the label below the button. */
+@media (max-height: 500px) and (min-width: 460px) and (max-width: 599px) {
+  .pilot { grid-auto-flow: column; align-items: center }
 }

@@ -13,7 +13,10 @@ import ./rules/trip
 pub view Deck() {
   live hint = advice.for_trip(game.trip)
 
-  <Tally/>
+  <div class="bow">
+    <Tally/>
+    <PilotButton/>
+  </div>
   <Minimap/>
   <div class="corner">
     <button
@@ -62,6 +65,35 @@ view Tally() {
   </div>
 }
 
+// A browser makes no click of a tap while another finger is down, as one is to paddle. So a finger
+// is heard as it lifts, and its click is prevented.
+view PilotButton() {
+  live label = if controls.is_piloted { "Take over" } else { "Show me" }
+
+  <div class="pilot">
+    <button
+      class="plain glass"
+      aria-label={@label}
+      on.click={controls.toggle_pilot()}
+      on.pointerup={if event.touch and is_inside(event) { controls.toggle_pilot() }}
+      on.touchend.prevent={}
+      on.keydown.enter={if event.repeat { event.prevent_default() }}
+    >
+      {@label}
+      <kbd class="for-keys">"H"</kbd>
+    </button>
+    <div role="status">
+      if controls.is_piloted {
+        <p id="piloted" class="glass tone-good">"The pilot is fishing"</p>
+      }
+    </div>
+  </div>
+}
+
+fn is_inside(event: PointerEvent) -> Bool {
+  0.0 <= event.x <= event.width and 0.0 <= event.y <= event.height
+}
+
 view Gauge() {
   live gait = game.trip.rig.lure.gait
 
@@ -85,7 +117,7 @@ view Silk(left: F64) {
 view ReelButton(reel: Reel, label: Str, shortcut: Str) {
   <button
     class="plain"
-    class.held={controls.reel == reel}
+    class.held={game.reel == reel}
     aria-label={label}
     on.pointerdown={controls.press_button(event, reel)}
     on.pointerup={controls.release_pointer(event)}

@@ -24,6 +24,13 @@ pub var phase = Phase.ashore
 pub var waters = reefs.all[0]
 pub var trip = Trip(reefs.all[0], 1)
 
+// The way that the reel is being worked, by whoever is in charge.
+pub live reel = if controls.is_piloted and @phase == :fishing {
+  pilot.steer(@trip).reel
+} else {
+  controls.reel
+}
+
 // The best trip as it was when this race began, whatever becomes of the best.
 pub var rival: Record? = none
 pub live ghost_now = ghost.at(try @rival, @trip.time)
