@@ -26,6 +26,8 @@ test "the pilot's fish set no best, and nor does one that he hooks for the playe
   expect text_of(tab, "#catch") == "1.0 kg 2 of 9 fish"
   head_home(tab)
   expect tab.count(css("#best")) == 0 and stored_best(tab).grams == 0
+  expect text_of(tab, "#helped")
+    == "The pilot fished in this trip, so it doesn't count toward your best."
   tab.reload()
   expect tab.texts(css(".reefs small"))[0] == "No catch yet"
 }
@@ -58,6 +60,8 @@ test "what the player landed before the call is kept, with none of the pilot's f
   head_home(tab)
   expect text_of(tab, "#total") == "1.5 kg 3 of 9 fish"
   expect text_of(tab, "#best") == "Your best catch here yet!"
+  expect text_of(tab, "#helped")
+    == "Only the 0.5 kg that you landed before the pilot fished counts toward your best."
   expect stored_best(tab).record == trip_a(until: 30s)
   expect tab.stored(:local, "bests") == `{"grams_by_reef":{"Home Lagoon":500}}`
 }
@@ -72,5 +76,6 @@ test "a call costs nothing if it's taken back before he moves, or was made in an
   wait(1s)
   for _ in 0..2 { tab.press("h") }
   wait(27s)
-  expect stored_best(tab).record == trip_a(until: 26.55s)
+  head_home(tab)
+  expect stored_best(tab).record == trip_a(until: 28s) and tab.count(css("#helped")) == 0
 }

@@ -15,7 +15,7 @@ h1 { font-size: 2rem; outline: none }
 #total strong { margin-right: 0.4rem; color: var(--rust); font: 700 2.8rem/1 var(--font-heading) }
 #best, #verdict { font: 700 1.05rem var(--font-heading) }
 #verdict { color: var(--rust) }
-#misses { font: italic 1rem var(--font-heading) }
+#misses, #helped { font: italic 1rem var(--font-heading) }
 
 ol { margin: 0; padding: 0 }
 

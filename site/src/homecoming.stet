@@ -23,6 +23,7 @@ pub view Homecoming(outing: Trip) {
     } else if best.grams > 0 {
       <p id="best">"Your best here is {words.kilograms(best.grams)}."</p>
     }
+    if game.so_far.is_closed { <p id="helped">{what_counts(game.own_catch.grams)}</p> }
     if warning(bests.is_unsaved, game.standing) is some(text) { <p role="alert">{text}</p> }
     <div class="row">
       <button class="primary" on.click={game.set_out()}>"Fish again"</button>
@@ -61,6 +62,11 @@ fn amount(margin: Margin) -> Text {
     :grams(grams) => words.kilograms(grams)
     :time(time) => "{time.float_seconds().to_fixed(2)} s"
   }
+}
+
+fn what_counts(own_grams: Int) -> Text {
+  if own_grams == 0 { return "The pilot fished in this trip, so it doesn't count toward your best." }
+  "Only the {words.kilograms(own_grams)} that you landed before the pilot fished counts toward your best."
 }
 
 table warning(is_weight_unsaved: Bool, standing: Standing) -> Str? {
