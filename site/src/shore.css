@@ -45,4 +45,6 @@ h1 em { display: block; color: var(--rust); font-weight: 400 }
 
 @media (max-height: 540px) {
   .lede, .about-reef, .reefs :global(svg) { display: none }
+  .shore { gap: 0.5rem; padding-block: 0.75rem }
+  .instructions { gap: 0.2rem; line-height: 1.25 }
 }

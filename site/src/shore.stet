@@ -76,5 +76,10 @@ pub view Instructions() {
       <strong>"Stay away."</strong> " If your ripples touch a pool, its fish are gone for good."
     </li>
     <li><strong>"Haul in"</strong> " a fish that strikes, but let go while it leaps."</li>
+    <li>
+      <strong>"Show me"</strong>
+      <span class="for-keys">" " <kbd>"H"</kbd></span>
+      " lets the pilot fish until you take over. The rest of that trip can't set a best."
+    </li>
   </ol>
 }

@@ -225,3 +225,12 @@ test "the button and the label are in sight, and cover nothing else, on any phon
     }
   }
 }
+
+test "the instructions give the button and its key, on the first screen and in a pause" {
+  tab = helpers.open_game()
+  line = ".instructions li:last-child"
+  expect text_of(tab, line).starts_with("Show me H lets the pilot fish until you take over.")
+  tab.click("Push off")
+  tab.click("Pause")
+  expect text_of(tab, line).starts_with("Show me H lets the pilot fish until you take over.")
+}
