@@ -153,6 +153,9 @@ fn follow_player(ticks: Int) {
 }
 
 fn follow_pilot(ticks: Int) {
+  // He makes no move unless he's in charge.
+  proved require controls.is_piloted
+
   // The trip has stopped counting toward the best before he makes any move.
   claim before Trip.advance(_, _) { Credit.close called }
   claim never uses bests.offer
