@@ -79,3 +79,35 @@ test "a call costs nothing if it's taken back before he moves, or was made in an
   head_home(tab)
   expect stored_best(tab).record == trip_a(until: 28s) and tab.count(css("#helped")) == 0
 }
+
+// The catch, the misses and the three paths.
+fn account(tab: BrowserTab) -> List<Text?> {
+  var seen = List<Text?>()
+  seen.push(text_of(tab, "#outline, #total, #landed li, #misses, figure li, #paths ~ g text"))
+  for traveler in ["canoe", "kite", "lure"] {
+    seen.push(tab.attribute(css("#paths .of-{traveler}"), "points") else panic("nothing is drawn"))
+  }
+
+  seen
+}
+
+test "a whole trip that's handed back and forth is the same trip, and still sets no best" {
+  set_time_limit(5m)
+  Script.inputs = piloted().1
+  tab = open_tiny_game()
+  tab.click("Push off")
+  for _ in 0..42 {
+    wait(7.2s)
+    tab.press("h")
+  }
+
+  tab.press("h")
+  wait(4s)
+  expect text_of(tab, "h1") == "Every last fish" and stored_best(tab).grams == 0
+  helped = account(tab)
+
+  helpers.store_best(tab, trip_a())
+  tab.click("Choose a reef")
+  tab.click("See your best")
+  expect account(tab) == helped
+}

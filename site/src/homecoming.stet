@@ -65,7 +65,10 @@ fn amount(margin: Margin) -> Text {
 }
 
 fn what_counts(own_grams: Int) -> Text {
-  if own_grams == 0 { return "The pilot fished in this trip, so it doesn't count toward your best." }
+  if own_grams == 0 {
+    return "The pilot fished in this trip, so it doesn't count toward your best."
+  }
+
   "Only the {words.kilograms(own_grams)} that you landed before the pilot fished counts toward your best."
 }
 

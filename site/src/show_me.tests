@@ -234,3 +234,18 @@ test "the instructions give the button and its key, on the first screen and in a
   tab.click("Pause")
   expect text_of(tab, line).starts_with("Show me H lets the pilot fish until you take over.")
 }
+
+test "a fish that the pilot is handed too late, and loses, is among the misses" {
+  set_time_limit(5m)
+  tab = race(trip_a())
+  tab.press("h")
+  wait(20s)
+  tab.press("h")
+  wait(35s)
+  expect tab.count(css(".silk")) == 1
+  tab.press("h")
+  wait(1s)
+  click(tab, "Pause")
+  tab.click("Head home")
+  expect text_of(tab, "#misses") == "0 pools scared, 1 fish torn free"
+}

@@ -41,3 +41,12 @@ test "a ghost's skips, strike and landing aren't heard" with test_tabs, Speaker 
   for _ in 0..5 { expect notes_heard() == 0 }
   expect helpers.text_of(tab, "#ghost-catch") == "Ghost 0.5 kg"
 }
+
+test "the pilot is heard when he's called" with test_tabs, Speaker = Listener {} {
+  set_time_limit(5m)
+  tab = helpers.push_off()
+  wait(5s)
+  expect notes_heard() == 0
+  tab.press("h")
+  expect notes_heard() > 0
+}
