@@ -1,5 +1,6 @@
 // An old hand who fishes by himself, with only the controls that a player has. He plays behind the
-// first screen, and the tests use him to show that every reef can be fished.
+// first screen and whenever a player calls him, and the tests use him to show that every reef can
+// be fished.
 import ./fight { Fight }
 import ./reef { Disc }
 import ./rig { Reel }
