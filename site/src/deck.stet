@@ -77,7 +77,7 @@ view PilotButton() {
       on.click={controls.toggle_pilot()}
       on.pointerup={if event.touch and is_inside(event) { controls.toggle_pilot() }}
       on.touchend.prevent={}
-      on.keydown.enter={if event.repeat { event.prevent_default() }}
+      on.keydown={if event.repeat and event.key == "Enter" { event.prevent_default() }}
     >
       {@label}
       <kbd class="for-keys">"H"</kbd>

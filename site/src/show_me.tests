@@ -165,12 +165,14 @@ test "H and the button each count once, however long a key is held" {
   (tab, key) = (push_off(), each("h", "H", "enter", "space"))
   tab.focus("Show me")
   for repeats in 0..=3 {
+    if repeats == 3 { tab.key_down("shift") }
     tab.key_down(key)
     for _ in 0..repeats { tab.key_repeat(key) }
     tab.key_up(key)
     expect helm(tab) == (if repeats % 2 == 0 { pilot_in_charge } else { player_in_charge })
   }
 
+  tab.key_up("shift")
   for shortcut in ["ctrl+h", "alt+h", "meta+h"] {
     tab.press(shortcut)
     expect helm(tab) == player_in_charge
