@@ -62,3 +62,59 @@ The first three are as README.md says, and I saw each of them.
   reef, and in none of 400 on the others. The ticket says that he needn't get any cleverer.
 - **The letter keys need a Latin layout.** With a Russian one, the keys in the places of H and Z do
   nothing. That leaves the reel and the pilot to their buttons.
+
+## 2027-01-09, of eadc189
+
+A second look at the same code, in places that the review above left. I didn't retry its bugs.
+
+I played a plain build and a release in Chromium, with keys, a mouse and emulated touch. I tried
+taps that run on from one screen to the next, pinch zoom, a graphics reset, Back and Forward, dark
+and high-contrast modes, the keyboard's focus, 5 to 240 frames a second, and memory over 18 changes
+of reef. I measured each reef's chart at nine sizes of window. I also ran 450 trips through the rules
+and the advice, most of them mixing random moves with the pilot's.
+
+I found no wrong catch, lost best or panic. No real phone or graphics card was tried.
+
+### Bugs, worst first
+
+1. **A tap that's meant for Haul in throws away the end screen.**
+   - Input: on a 667x375 touch screen, push off on Home Lagoon. Let the pilot land two fish, and take
+     over. From 0:02 to sunset, keep tapping the middle of Haul in, twice a second.
+   - Right: the catch and the chart stay until the player chooses to leave them. SPEC.md says that the
+     trip ends with them, and tapping the reel is how a player trims the line.
+   - Seen: "Fish again" appears where Haul in was, and takes a tap. Half a second after sunset, a new
+     trip has begun. Unless the old one set the best, its catch and chart can't be seen again. Taps
+     0.3 or 0.8 seconds apart do the same. It also happens upright, at 375x553 with six fish and at
+     360x640 with eight.
+2. **After a pinch zoom, the next trip has no reel and no Pause, and can't be zoomed out.**
+   - Input: on a 390x700 touch screen, push off and head home. Pinch the words "0 pools scared" to
+     about 1.4 times their size, and tap "Fish again".
+   - Right: the controls are on the screen, or a pinch brings them back, as it does on the end screen.
+   - Seen: the trip starts still zoomed, with Haul in, Let out, the gauge, Pause and Mute all off the
+     screen. Pinching, dragging and double-tapping the water don't move the view, and the daylight runs
+     on. Zooming the first screen's instructions before "Push off" also puts Let out and Pause out of
+     sight.
+3. **After a graphics reset, the sea stays blank.**
+   - Input: push off, pause, and restart the browser's GPU process, as a driver's reset does. Choose
+     "Keep fishing". I sent DevTools' `Browser.crashGpuProcess` to a Chromium that was started with
+     `--use-gl=angle --use-angle=swiftshader --enable-unsafe-swiftshader --ignore-gpu-blocklist
+     --enable-gpu-rasterization --enable-accelerated-2d-canvas`.
+   - Right: the picture comes back. The canvas got `contextrestored`, and a plain canvas that I added
+     to the same page went on drawing.
+   - Seen: flat blue, with no reef, canoe, kite, lure or fish, and no message. The clock runs on. It
+     was still blank 15 seconds later, and after "Fish again". Choosing another reef brought it back.
+4. **On a phone, the chart's zoom buttons cover a pool's name.** This one is slight.
+   - Input: on a 360x640 touch screen, let the pilot fish all of Squall Passage.
+   - Right: each name can be read without zooming, as an earlier ticket asks for a 390-pixel phone.
+   - Seen: most of "World's Edge" is under two of the buttons, and shows only faintly. At 390x700 they
+     cover its lower half. At 320x568 they cover part of "The Cauldron" too.
+
+### For the owner to decide
+
+- **With a fish on, a pool is lost with no word of warning.** On Squall Passage, press H, and from the
+  first strike hold Right and Down. The Doorstep's other fish fled four seconds later. The advice
+  spoke only of the fish on the line, and never said "Keep back!" or that the pool had fled. In the
+  random trips, 14 of 72 scares came during a fight, and the advice told of none of them. Should it?
+- **High-contrast mode hides some of what's shown by color.** With forced colors, Let out doesn't light
+  up as the pilot uses it. The chart's key loses its swatches, so nothing says which path is which, and
+  the strip below the slider is gone. Should the game support that mode?
