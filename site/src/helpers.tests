@@ -17,6 +17,15 @@ pub fn open_game() -> BrowserTab {
   tab
 }
 
+pub fn open_on_phone(width: Int = 390, height: Int = 700) -> BrowserTab {
+  tab = open_blank_tab()
+  tab.add_touch_screen()
+  tab.resize(width, height)
+  tab.visit("/")
+  tab.set_frame_rate(5)
+  tab
+}
+
 // A tiny window is much quicker to paint, for a test that reads only words.
 pub fn open_tiny_game() -> BrowserTab {
   tab = open_game()
@@ -42,6 +51,17 @@ pub fn center_of(tab: BrowserTab, selector: Str) -> Vector {
   x = tab.attribute(css(selector), "cx")?.to_float() else panic("no cx")
   y = tab.attribute(css(selector), "cy")?.to_float() else panic("no cy")
   Vector { x, y }
+}
+
+// The pixel of the window that's in the middle of an element.
+pub fn middle_of(tab: BrowserTab, target: Str) -> Vector {
+  box = tab.bounding_box(target)
+  Vector { x: box.x + box.width / 2.0, y: box.y + box.height / 2.0 }
+}
+
+// Puts a finger on whatever is at a pixel of the window.
+pub fn touch(tab: BrowserTab, pixel: Vector, finger: Int = 1) {
+  tab.finger_down(css("body > main"), pixel.x, pixel.y, finger: finger)
 }
 
 // Paddles from the start of Squall Passage straight at its first pool.
