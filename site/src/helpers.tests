@@ -108,14 +108,20 @@ pub fn head_home(tab: BrowserTab) {
   tab.click("Head home")
 }
 
-// Makes these moves, one at each tick of any trip, and then touches nothing.
-pub shared type Scripted { pub inputs: List<Input> = [], pub next_seed: Int = 3 }
+// Makes these moves, one at each tick of any trip, and then touches nothing. The player's trip
+// gets as far as `skip_to` in a single frame, which saves painting it.
+pub shared type Scripted {
+  pub inputs: List<Input> = [],
+  pub next_seed: Int = 3,
+  pub skip_to: Duration = 0s,
+}
 
 pub Scripted is Script {
   fn seed(self) -> Int { @next_seed }
 
   fn moves(self, _held: Input, from: Duration, ticks: Int) -> List<Input> {
-    List.filled_by(ticks, i => @inputs.get(from / tick.length + i) else Input {})
+    count = max(ticks, (@skip_to - from) / tick.length)
+    List.filled_by(count, i => @inputs.get(from / tick.length + i) else Input {})
   }
 }
 
