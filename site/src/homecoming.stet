@@ -1,12 +1,16 @@
 // The end of a trip: the catch, and the chart.
 import ./bests { Standing }
 import ./chart { Chart }
+import ./exits { Exits }
 import ./game
 import ./rules/ghost { Margin, Verdict }
 import ./rules/record { Record }
 import ./rules/reef { Reef }
 import ./rules/trip { Trip }
 import ./words
+
+// How long a player is given to notice that a trip has ended by itself.
+const time_to_notice = 2s
 
 pub view Homecoming(outing: Trip) {
   live whole = Record(outing)
@@ -25,11 +29,11 @@ pub view Homecoming(outing: Trip) {
     }
     if game.so_far.is_closed { <p id="helped">{what_counts(game.own_catch.grams)}</p> }
     if warning(bests.is_unsaved, game.standing) is some(text) { <p role="alert">{text}</p> }
-    <div class="row">
+    <Exits delay={if outing.ending == :went_home { 0s } else { time_to_notice }}>
       <button class="primary" on.click={game.set_out()}>"Fish again"</button>
       <RaceButton/>
       <button on.click={game.go_ashore(game.waters)}>"Choose a reef"</button>
-    </div>
+    </Exits>
   </Account>
 }
 
