@@ -233,3 +233,34 @@ test "the canoe follows a finger that slides across the water" {
   tab.finger_move(css("#sea"), 110.0, 530.0)
   expect course(tab) == "south"
 }
+
+fn tap_with_second_finger(tab: BrowserTab, label: Str) {
+  tab.finger_down(label, 20.0, 20.0, finger: 2)
+  tab.finger_up(finger: 2)
+}
+
+test "Pause takes a tap while another finger is on the water" {
+  tab = helpers.open_on_phone()
+  tab.tap("Push off")
+  touch_at(tab, :north, 1)
+  wait(1.2s)
+  tap_with_second_finger(tab, "Pause")
+  tab.finger_up()
+  wait(3s)
+  expect tab.is_visible("Keep fishing") and text_of(tab, "#daylight") == "5:59 to sunset"
+  tab.tap("Head home")
+  tab.tap("Fish again")
+  expect text_of(tab, "#daylight") == "6:00 to sunset"
+}
+
+test "Mute takes a tap while another finger lets out line, and the line goes on running out" {
+  tab = helpers.open_on_phone()
+  tab.tap("Push off")
+  touch_at(tab, :let_out, 1)
+  wait(400ms)
+  tap_with_second_finger(tab, "Mute")
+  expect tab.is_visible("Unmute") and paid_out(tab) == 11.0
+  tab.finger_up()
+  tab.tap("Unmute")
+  expect tab.is_visible("Mute")
+}
