@@ -259,7 +259,9 @@ test "Mute takes a tap while another finger lets out line, and the line goes on 
   touch_at(tab, :let_out, 1)
   wait(400ms)
   tap_with_second_finger(tab, "Mute")
-  expect tab.is_visible("Unmute") and paid_out(tab) == 11.0
+
+  // A reel that had to start again would give only 11 m.
+  expect tab.is_visible("Unmute") and paid_out(tab) == 13.0
   tab.finger_up()
   tab.tap("Unmute")
   expect tab.is_visible("Mute")

@@ -10,6 +10,9 @@ import ./rules/ghost
 import ./rules/rig { Reel }
 import ./rules/trip
 
+// A finger that lifts more than this many pixels outside a button has slid off it.
+const reach = 16.0
+
 pub view Deck() {
   live hint = advice.for_trip(game.trip)
 
@@ -18,17 +21,11 @@ pub view Deck() {
     <PilotButton/>
   </div>
   <Minimap/>
-  <div class="corner">
-    <button
-      class="plain glass"
-      aria-label={if sound.is_on { "Mute" } else { "Unmute" }}
-      on.click={sound.toggle()}
-    >
+  <div class="corner" class.roomy={controls.is_pointer_down}>
+    <TapButton aria-label={if sound.is_on { "Mute" } else { "Unmute" }} on.press={sound.toggle()}>
       <Icon name={if sound.is_on { icons.volume_2 } else { icons.volume_x }}/>
-    </button>
-    <button class="plain glass" aria-label="Pause" on.click={game.pause()}>
-      <Icon name={icons.pause}/>
-    </button>
+    </TapButton>
+    <TapButton aria-label="Pause" on.press={game.pause()}><Icon name={icons.pause}/></TapButton>
   </div>
   <div class="helm">
     <p class="advice glass tone-{@hint.tone.name}" role="status">{@hint.text}</p>
@@ -65,23 +62,18 @@ view Tally() {
   </div>
 }
 
-// A browser makes no click of a tap while another finger is down, as one is to paddle. So a finger
-// is heard as it lifts, and its click is prevented.
 view PilotButton() {
   live label = if controls.is_piloted { "Take over" } else { "Show me" }
 
   <div class="pilot">
-    <button
-      class="plain glass"
+    <TapButton
       aria-label={@label}
-      on.click={controls.toggle_pilot()}
-      on.pointerup={if event.touch and is_inside(event) { controls.toggle_pilot() }}
-      on.touchend.prevent={}
+      on.press={controls.toggle_pilot()}
       on.keydown={if event.repeat and event.key == "Enter" { event.prevent_default() }}
     >
       {@label}
       <kbd class="for-keys">"H"</kbd>
-    </button>
+    </TapButton>
     <div role="status">
       if controls.is_piloted {
         <p id="piloted" class="glass tone-good">"The pilot is fishing"</p>
@@ -90,8 +82,27 @@ view PilotButton() {
   </div>
 }
 
-fn is_inside(event: PointerEvent) -> Bool {
-  0.0 <= event.x <= event.width and 0.0 <= event.y <= event.height
+// A browser makes no click of a tap while another finger is down, as one is to paddle. So a finger
+// is heard as it lifts, and then any click that it would make is prevented.
+view TapButton(on.press, children: view(), ...button) {
+  var was_tapped = false
+
+  <button
+    ...
+    class="plain glass"
+    on.click={on.press()}
+    on.pointerup={
+      @was_tapped = event.touch and is_within_reach(event)
+      if @was_tapped { on.press() }
+    }
+    on.touchend={if @was_tapped { event.prevent_default() }}
+  >
+    children()
+  </button>
+}
+
+fn is_within_reach(event: PointerEvent) -> Bool {
+  -reach <= event.x <= event.width + reach and -reach <= event.y <= event.height + reach
 }
 
 view Gauge() {

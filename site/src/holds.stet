@@ -130,6 +130,8 @@ pub fn Holds.pixel(self) -> Vector? {
   @grips.values().filter_map(grip => if grip is :water(pixel) { pixel } else { none }).last()
 }
 
+pub fn Holds.has_pointer(self) -> Bool { @grips.any((holder, _) => holder is :pointer(_)) }
+
 fn Holds.has(self, wanted: Grip) -> Bool { @grips.any((_, grip) => grip == wanted) }
 
 fn Holds.axis(self, backward: Way, forward: Way) -> F64 {
