@@ -135,7 +135,7 @@ class Tab {
 
   // Sends "Start", "Move" or "End" for fingertips that are 24 pixels wide.
   async touch(type, ...fingers) {
-    const scale = await this.run(() => visualViewport.scale);
+    const scale = await this.zoom();
     const touchPoints = fingers.map(({ x, y, id = 0 }) => ({ x: x / scale, y: y / scale, id, radiusX: 12, radiusY: 12 }));
     await this.send("Input.dispatchTouchEvent", { type: `touch${type}`, touchPoints });
   }
@@ -148,5 +148,25 @@ class Tab {
 
   async tap(target) {
     await this.tapAt(await this.find(target));
+  }
+
+  // Slides fingers in straight lines, each from one place to another, and lifts them.
+  async slide(...ways) {
+    const at = share => ways.map(([from, to], id) => (
+      { x: from.x + (to.x - from.x) * share, y: from.y + (to.y - from.y) * share, id }
+    ));
+    await this.touch("Start", ...at(0));
+    for (let step = 1; step <= 12; step++) await this.touch("Move", ...at(step / 12));
+    await this.touch("End");
+    await this.settle();
+  }
+
+  // Two fingers, side by side, go from one distance apart to another.
+  async pinch({ x, y }, from, to) {
+    await this.slide(...[-0.5, 0.5].map(side => [{ x: x + side * from, y }, { x: x + side * to, y }]));
+  }
+
+  zoom() {
+    return this.run(() => visualViewport.scale);
   }
 }
