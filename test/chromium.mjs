@@ -76,7 +76,7 @@ function connect(chromium) {
 // A target is a button's label, or a CSS selector. Places are in pixels of the screen, whatever the
 // zoom.
 class Tab {
-  static async open(send, url, { width = 390, height = 700, touch = true } = {}) {
+  static async open(send, url, { width = 390, height = 700, touch = true, mobile = touch } = {}) {
     const { browserContextId } = await send("Target.createBrowserContext");
     const { targetId } = await send("Target.createTarget", { url: "about:blank", browserContextId });
     const { sessionId } = await send("Target.attachToTarget", { targetId, flatten: true });
@@ -85,7 +85,7 @@ class Tab {
       sendToBrowser: send,
       close: () => send("Target.disposeBrowserContext", { browserContextId }),
     });
-    const metrics = { width, height, deviceScaleFactor: 1, mobile: touch };
+    const metrics = { width, height, deviceScaleFactor: 1, mobile };
     await tab.send("Emulation.setDeviceMetricsOverride", metrics);
     await tab.send("Emulation.setTouchEmulationEnabled", { enabled: touch, maxTouchPoints: 5 });
     await tab.send("Emulation.setFocusEmulationEnabled", { enabled: true });

@@ -39,14 +39,76 @@ async function outOfSight(tab) {
   return missing;
 }
 
-await withChromium([], async open => {
-  for (const [way, words, onward] of screens) {
-    const tab = await open({ width, height });
-    await tapEach(tab, way);
-    await tab.pinch(await tab.find(words), 100, 240);
-    assert.ok((await tab.zoom()) >= 1.4, `${words} can be zoomed`);
-    await reachFor(tab, onward);
-    await tab.pinch({ x: width / 2, y: height / 2 }, 340, 40);
-    assert.deepEqual(await outOfSight(tab), [], `out of sight after ${onward}`);
+const middle = { x: width / 2, y: height / 2 };
+
+async function zoomedTrip(open, mobile, [way, words, onward], pinches) {
+  const tab = await open({ width, height, mobile });
+  await tapEach(tab, way);
+  await tab.waitFor(words);
+  await tab.pinch(await tab.find(words), 100, 240);
+  assert.ok((await tab.zoom()) >= 1.4, `${words} can be zoomed`);
+  for (let i = 1; i < pinches; i++) await tab.pinch(middle, 100, 340);
+  await reachFor(tab, onward);
+  await tab.waitFor("Pause");
+  return tab;
+}
+
+// Whether two fingers zoom, anywhere on the screen, and whether they still steer.
+async function checkUnzoomed(tab) {
+  assert.deepEqual(await outOfSight(tab), []);
+  for (const target of ["#sea", ".dial", ".advice", ".tally", ".minimap", "Haul in", "Mute", "Show me"]) {
+    const { x, y } = await tab.find(target);
+    const far = { x: width - x, y: y < height / 2 ? y + 250 : y - 250 };
+    await tab.slide([{ x: x - 8, y }, { x: x - 8, y: y + 60 }], [{ x: x + 8, y }, far]);
+    assert.equal(await tab.zoom(), 1, `a pinch on ${target} doesn't zoom`);
   }
+
+  const canoeY = () => tab.run(() => document.querySelector("#you").cy.baseVal.value);
+  const start = await canoeY();
+  await tab.touch("Start", { x: 100, y: 300, id: 0 }, { x: 140, y: 300, id: 1 });
+  await tab.touch("Move", { x: 20, y: 150, id: 0 }, { x: 220, y: 150, id: 1 });
+  await tab.until("the canoe go north", async () => (await canoeY()) < start - 8);
+  await tab.touch("End");
+}
+
+await withChromium([], async open => {
+  // A phone lets the page undo its zoom, however deep.
+  for (const screen of screens) {
+    const tab = await zoomedTrip(open, true, screen, 3);
+    assert.deepEqual(await outOfSight(tab), [], `out of sight after ${screen[2]}`);
+  }
+
+  // A laptop's touch screen doesn't, so it takes a pinch.
+  for (const screen of screens) {
+    const tab = await zoomedTrip(open, false, screen, 1);
+    assert.notDeepEqual(await outOfSight(tab), []);
+    await tab.pinch(middle, 340, 40);
+    assert.deepEqual(await outOfSight(tab), [], `out of sight after ${screen[2]} and a pinch`);
+  }
+
+  // That works on whatever fills the screen, and even if one finger sets off before the other lands.
+  for (const target of ["#sea", ".dial", "Let out", "Mute"]) {
+    const tab = await zoomedTrip(open, false, screens[1], 1);
+    await tab.run(selector => {
+      const found = document.querySelector(`[aria-label="${selector}"]`) ?? document.querySelector(selector);
+      found.scrollIntoView({ block: "center", inline: "center" });
+    }, target);
+    await tab.settle();
+    const { x, y } = await tab.find(target);
+    const toward = Math.sign(middle.y - y) || 1, first = { x, y: y + 40 * toward };
+    await tab.touch("Start", { x, y });
+    await tab.touch("Move", first);
+    await tab.slide([first, first], [{ x, y: y + 340 * toward }, { x, y: y + 80 * toward }]);
+    assert.equal(await tab.zoom(), 1, `a pinch that begins on ${target} undoes the zoom`);
+    if (target === "#sea") await checkUnzoomed(tab);
+  }
+
+  // The chart has a zoom of its own.
+  const tab = await open({ width, height });
+  await tapEach(tab, screens[0][0]);
+  await tab.waitFor("#paths");
+  const before = await tab.find("figure svg");
+  await tab.pinch(before, 100, 240);
+  const after = await tab.find("figure svg");
+  assert.ok(after.right - after.left > 1.4 * (before.right - before.left), "the chart can be zoomed");
 });
