@@ -13,7 +13,12 @@
 
 body { background: #0a3f68; overflow: hidden }
 main, #sea { position: fixed; inset: 0; width: 100%; height: 100%; max-width: none }
-#sea { touch-action: none; -webkit-user-select: none; user-select: none }
+
+/* Fingers on the water and the controls play the game, but they can always undo a zoom. */
+main { --gestures: none }
+main.zoomed { --gestures: pinch-zoom }
+#sea { touch-action: var(--gestures); -webkit-user-select: none; user-select: none }
+
 h1, h2, h3, p { margin: 0 }
 
 .paper {

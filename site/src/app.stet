@@ -10,12 +10,19 @@ import ./script { Script, Unscripted }
 import ./sea { Sea }
 import ./shore { Instructions, Shore }
 import ./sound { BrowserSpeaker, Speaker }
+import ./zoom
 
 with Script = Unscripted {}
 with Speaker = BrowserSpeaker {}
 
 view Page() {
-  <main class="light" on.keydown={press_key(event)} on.keyup={controls.release_key(event)}>
+  <main
+    class="light"
+    class.zoomed={zoom.is_zoomed}
+    on.keydown={press_key(event)}
+    on.keyup={controls.release_key(event)}
+  >
+    <zoom.Limit can_zoom={game.phase != :fishing}/>
     <Sea/>
     match game.phase {
       :ashore => <Shore/>

@@ -1,6 +1,6 @@
 .glass { border-radius: 0.9rem; background: rgb(8 36 54 / 0.84); color: #fffbea }
 
-.bow, .corner, .helm { position: absolute; -webkit-user-select: none; user-select: none }
+.bow, .corner, .helm { position: absolute; touch-action: var(--gestures); -webkit-user-select: none; user-select: none }
 .corner { top: 0.75rem; right: 0.75rem; display: flex; gap: 0.4rem }
 .corner button { position: relative; display: grid; place-content: center; width: 2.75rem; height: 2.75rem }
 
@@ -32,7 +32,6 @@
   background: var(--paper);
   color: var(--ink);
   font-weight: 600;
-  touch-action: none;
 }
 
 .reel button.held { background: var(--gold) }
@@ -67,7 +66,6 @@
   padding: 0 1rem;
   font-weight: 600;
   pointer-events: auto;
-  touch-action: none;
 }
 
 #piloted { padding: 0.3rem 0.7rem; font: italic 1rem/1.25 var(--font-heading) }
