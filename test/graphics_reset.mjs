@@ -1,7 +1,7 @@
 #!/usr/bin/env node
 // The picture comes back by itself after the browser's graphics process has restarted.
 import assert from "node:assert/strict";
-import { withChromium } from "./chromium.mjs";
+import { sleep, withChromium } from "./chromium.mjs";
 
 // A canvas is lost only if the GPU draws it, so these make a GPU in software.
 const gpu = [
@@ -31,26 +31,86 @@ async function click(tab, label) {
   await tab.settle();
 }
 
-// Returns once the browser can draw again, and the page has had a few frames.
-async function resetGraphics(tab) {
+// Returns once the browser can draw again, which a canvas of the test's own tells.
+async function resetGraphics(tab, meanwhile = async () => {}) {
   await tab.run(() => {
+    const canvas = Object.assign(document.createElement("canvas"), { width: 600, height: 600 });
+    canvas.style = "position: fixed; width: 1px; height: 1px";
+    canvas.getContext("2d").fillRect(0, 0, 9, 9);
     window.isRestored = false;
-    document.querySelector("#sea").addEventListener("contextrestored", () => (window.isRestored = true));
+    canvas.addEventListener("contextrestored", () => (window.isRestored = true));
+    document.body.append(canvas);
   });
+  await tab.settle();
   await tab.sendToBrowser("Browser.crashGpuProcess");
-  await tab.until("the canvas restored", () => tab.run(() => window.isRestored));
+  await meanwhile();
+  await tab.until("a canvas restored", () => tab.run(() => window.isRestored));
+  await sleep(1000);
   await tab.settle();
 }
 
-await withChromium(gpu, async open => {
-  const tab = await open(screen);
+// The reef's shallows are much greener than the open sea, and only the kite and the marks are yellow.
+async function assertPainted(tab, where) {
+  const colors = await picture(tab);
+  let shallow = 0, yellow = 0;
+  for (let i = 0; i < colors.length; i += 3) {
+    const [red, green, blue] = colors.slice(i, i + 3);
+    if (green > 140 && red < green) shallow += 1;
+    if (red > 200 && blue < 100) yellow += 1;
+  }
+
+  assert.ok(shallow > (320 * 240) / 4, `the reef is painted ${where}`);
+  assert.ok(yellow > 5, `the kite is painted ${where}`);
+}
+
+async function inPause(tab) {
   await click(tab, "Push off");
   await click(tab, "Pause");
   const [before, clock] = [await picture(tab), (await tab.find("#daylight")).text];
-  await resetGraphics(tab);
-  assert.ok(isSame(await picture(tab), before), "the paused picture is back");
-  assert.equal((await tab.find("#daylight")).text, clock);
+  for (const time of ["once", "twice"]) {
+    await resetGraphics(tab);
+    assert.ok(isSame(await picture(tab), before), `the paused picture is back, ${time}`);
+    assert.equal((await tab.find("#daylight")).text, clock);
+  }
 
   await click(tab, "Keep fishing");
   await tab.until("the picture move on", async () => !isSame(await picture(tab), before));
-});
+  await assertPainted(tab, "after the pause");
+}
+
+async function inTrip(tab) {
+  await click(tab, "Push off");
+  await tab.touch("Start", { x: 200, y: 150 });
+  await resetGraphics(tab);
+  await assertPainted(tab, "in a trip");
+
+  // The corner's buttons are roomy for as long as a finger holds something.
+  assert.ok(await tab.find(".roomy"), "the finger still paddles");
+  await tab.touch("End");
+  await tab.until("the finger let go", async () => !(await tab.find(".roomy")));
+}
+
+async function ashore(tab) {
+  await resetGraphics(tab);
+  await assertPainted(tab, "behind the first screen");
+  await resetGraphics(tab, () => click(tab, "The Braids"));
+  await assertPainted(tab, "on a reef that was chosen meanwhile");
+}
+
+// Chromium takes a canvas off the GPU once it has been read a few times, so then only the page's
+// spare canvases are lost.
+async function offTheGpu(tab) {
+  await click(tab, "Push off");
+  for (let i = 0; i < 5; i++) {
+    await tab.run(() => void document.querySelector("#sea").getContext("2d").getImageData(0, 0, 1, 1));
+    await tab.settle();
+  }
+
+  await resetGraphics(tab);
+  await assertPainted(tab, "when the sea's own canvas wasn't lost");
+}
+
+// Each has a browser of its own, since Chromium gives up on a GPU that has crashed three times.
+for (const check of [inPause, inTrip, ashore, offTheGpu]) {
+  await withChromium(gpu, async open => check(await open(screen)));
+}
