@@ -45,8 +45,14 @@ async function resetGraphics(tab, meanwhile = async () => {}) {
   await tab.sendToBrowser("Browser.crashGpuProcess");
   await meanwhile();
   await tab.until("a canvas restored", () => tab.run(() => window.isRestored));
+
+  // The picture takes under a second on an idle machine, and the rest is for a busy one. Painting
+  // the reef again on this GPU would take half a minute.
+  const start = Date.now();
   await sleep(1000);
   await tab.settle();
+  await picture(tab);
+  assert.ok(Date.now() - start < 12_000, "the page is soon drawing again");
 }
 
 // The reef's shallows are much greener than the open sea, and only the kite and the marks are yellow.
@@ -90,7 +96,11 @@ async function inTrip(tab) {
   await tab.until("the finger let go", async () => !(await tab.find(".roomy")));
 }
 
+// In a narrower window, the view leaves the kite off the top to make room for the card.
 async function ashore(tab) {
+  await tab.send("Emulation.setDeviceMetricsOverride", { width: 900, height: 600, deviceScaleFactor: 1, mobile: false });
+  await tab.settle();
+  await assertPainted(tab, "before any reset");
   await resetGraphics(tab);
   await assertPainted(tab, "behind the first screen");
   await resetGraphics(tab, () => click(tab, "The Braids"));

@@ -6,6 +6,9 @@ import ./controls
 import ./game
 import ./rules/vector { Vector }
 
+// Every canvas starts out blank, and the browser hands one back blank after its graphics are reset.
+var is_wiped = true
+
 pub view Sea() {
   // Each reef gets a new canvas, and so a new seabed.
   <canvas
@@ -24,10 +27,19 @@ pub view Sea() {
 
 fn keep_painted(canvas: HTMLCanvasElement) {
   pen = canvas.get_context("2d") else return
-  scenery = scene.Scenery(pen, game.waters)
+  var scenery = scene.Scenery(game.waters)
+  @is_wiped = true
+  for one in [canvas] + scenery.canvases() { one.on_contextrestored(_ => @is_wiped = true) }
+
   var painted: (Camera, Duration)? = none
   loop {
     _ = await Window.next_frame()
+    if @is_wiped {
+      scenery.refresh(pen)
+      painted = none
+      @is_wiped = false
+    }
+
     lens = current_camera()
     if painted == (lens, game.trip.time) { continue }
 

@@ -6,14 +6,6 @@ import ./camera { Camera }
 
 pub type Pen = CanvasRenderingContext2D
 
-// A pen for a new canvas that isn't on the page.
-pub fn spare_pen(width: Int, height: Int) -> Pen {
-  canvas = document.create_element("canvas")
-  canvas.width = width
-  canvas.height = height
-  canvas.get_context("2d") else panic("a new canvas has a 2D context")
-}
-
 pub fn add_circle(pen: Pen, center: Vector, radius: F64) {
   if radius <= 0.0 { return }
   pen.move_to(center.x + radius, center.y)

@@ -3,6 +3,7 @@ import browser
 import ../rules/reef { Reef }
 import ../rules/trip { Fix, Trip }
 import ../rules/vector { Vector }
+import ./baked { Baked }
 import ./boat
 import ./brush { Pen }
 import ./camera { Camera }
@@ -15,11 +16,19 @@ import ./surface
 import ./tackle
 
 // The parts of a reef's picture that are made only once.
-pub type Scenery { floor: HTMLCanvasElement, sunlight: CanvasPattern?, rim: List<Vector> }
+pub type Scenery { floor: Baked, tile: Baked, sunlight: CanvasPattern? = none, rim: List<Vector> }
 
-pub fn Scenery.new(pen: Pen, waters: Reef) -> Scenery {
-  sunlight = pen.create_pattern(surface.bake_sunlight(), "repeat")
-  Scenery { floor: seabed.bake(waters), sunlight, rim: waters.outline() }
+pub fn Scenery.new(waters: Reef) -> Scenery {
+  Scenery { floor: seabed.bake(waters), tile: surface.bake_sunlight(), rim: waters.outline() }
+}
+
+pub fn Scenery.canvases(self) -> List<HTMLCanvasElement> { [@floor.canvas(), @tile.canvas()] }
+
+// Readies it for painting, at first and whenever one of its canvases has been wiped.
+pub fn Scenery.refresh(edit self, pen: Pen) {
+  @floor.refresh()
+  @tile.refresh()
+  @sunlight = pen.create_pattern(@tile.canvas(), "repeat")
 }
 
 pub fn paint(pen: Pen, lens: Camera, outing: Trip, ghost: Fix?, scenery: Scenery) {

@@ -4,6 +4,7 @@ import math { tau }
 import random { Rng }
 import ../rules/reef { Disc, Reef }
 import ../rules/vector { Vector, polar }
+import ./baked { Baked }
 import ./brush { Pen, fill, point, spot, stroke }
 
 pub const ocean_color = "#0a3f68"
@@ -12,8 +13,8 @@ const half_height = 120.0
 const pixels_per_meter = 10
 const coral_colors = ["#d9907c", "#c7ad62", "#9a84bd", "#4c9c78", "#7fae68", "#d6a3a8", "#3d8c80"]
 
-pub fn bake(waters: Reef) -> HTMLCanvasElement {
-  pen = brush.spare_pen(350 * pixels_per_meter, 240 * pixels_per_meter)
+pub fn bake(waters: Reef) -> Baked {
+  pen = baked.new_pen(350 * pixels_per_meter, 240 * pixels_per_meter)
   pen.scale(pixels_per_meter, pixels_per_meter)
   pen.translate(half_width, half_height)
   pen.line_join = :round
@@ -27,11 +28,11 @@ pub fn bake(waters: Reef) -> HTMLCanvasElement {
 
   paint_corals(pen, waters, edit rng)
   paint_islands(pen, waters.islands, edit rng)
-  pen.canvas
+  Baked(pen)
 }
 
-pub fn paint(pen: Pen, baked: HTMLCanvasElement) {
-  pen.draw_image(baked, -half_width, -half_height, half_width * 2.0, half_height * 2.0)
+pub fn paint(pen: Pen, floor: Baked) {
+  pen.draw_image(floor.canvas(), -half_width, -half_height, half_width * 2.0, half_height * 2.0)
 }
 
 fn anywhere(edit rng: Rng) -> Vector {

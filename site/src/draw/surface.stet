@@ -4,6 +4,7 @@ import browser
 import math { tau }
 import ../rules/vector { Vector, polar }
 import ../rules/wind { Wind }
+import ./baked { Baked }
 import ./brush { Pen, foam, point, stroke }
 import ./camera { Camera }
 
@@ -17,8 +18,8 @@ fn scatter(column: Int, row: Int) -> F64 {
 }
 
 // A tile of the bright net that the sun throws on a shallow seabed.
-pub fn bake_sunlight() -> HTMLCanvasElement {
-  pen = brush.spare_pen(tile_pixels, tile_pixels)
+pub fn bake_sunlight() -> Baked {
+  pen = baked.new_pen(tile_pixels, tile_pixels)
   pen.fill_style = "#eafff8"
   for row in 0..tile_pixels {
     for column in 0..tile_pixels {
@@ -29,7 +30,7 @@ pub fn bake_sunlight() -> HTMLCanvasElement {
     }
   }
 
-  pen.canvas
+  Baked(pen)
 }
 
 // Each cell has a seed, and a wall runs wherever the nearest two are equally far.
