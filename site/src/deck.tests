@@ -1,4 +1,4 @@
-import test_tabs { becomes_true, wait }
+import test_tabs { becomes_true, role, wait }
 import ./helpers { push_off, text_of }
 
 with test_tabs
@@ -64,4 +64,20 @@ test "the sound stays off after a reload" {
   tab.click("Push off")
   tab.click("Unmute")
   expect tab.is_visible("Mute")
+}
+
+test "with full storage, Mute works for the visit, and leaves the reel in reach" {
+  tab = helpers.open_on_phone()
+  tab.set_storage_full(true)
+  tab.tap("Push off")
+  let_out = helpers.middle_of(tab, "Let out")
+  tab.tap("Mute")
+  expect tab.is_visible("Unmute") and tab.count(role(:alert)) == 0
+  helpers.touch(tab, let_out)
+  wait(2s)
+  tab.finger_up()
+  expect text_of(tab, "#line-out") == "39 m of line"
+  helpers.head_home(tab)
+  tab.tap("Fish again")
+  expect tab.is_visible("Unmute")
 }
