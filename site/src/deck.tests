@@ -1,4 +1,4 @@
-import test_tabs { becomes_true, role, wait }
+import test_tabs { becomes_true, css, role, wait }
 import ./helpers { push_off, text_of }
 
 with test_tabs
@@ -80,4 +80,35 @@ test "with full storage, Mute works for the visit, and leaves the reel in reach"
   helpers.head_home(tab)
   tab.tap("Fish again")
   expect tab.is_visible("Unmute")
+}
+
+test "whatever is saved or can't be, no button of a trip puts a notice over the controls" {
+  set_time_limit(5m)
+  (saved, is_full): (Text?, Bool) = (each(none, "true", "false", "damaged"), each(false, true))
+  tab = helpers.open_on_phone()
+  tab.store(:local, "muted", saved)
+  tab.reload()
+  tab.set_storage_full(is_full)
+  tab.tap("Push off")
+  buttons = tab.count(css("button"))
+  was_muted = saved == "true"
+  expect tab.is_visible(if was_muted { "Unmute" } else { "Mute" })
+  for button in [
+    ".corner > :first-child",
+    ".pilot button",
+    ".reel > :first-child",
+    ".reel > :last-child",
+  ] {
+    tab.tap(css(button))
+    wait(200ms)
+    expect tab.count(role(:alert)) == 0 and tab.count(css("button")) == buttons
+  }
+
+  // Neither a look at another tab nor a save of that tab's undoes the choice.
+  tab.hide()
+  tab.store(:local, "bests", `{"grams_by_reef":{"The Braids":500}}`)
+  tab.show()
+  tab.tap("Keep fishing")
+  expect tab.is_visible(if was_muted { "Mute" } else { "Unmute" }) and tab.count(role(:alert)) == 0
+  if not is_full { expect tab.stored(:local, "muted") == "{not was_muted}" }
 }
