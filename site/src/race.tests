@@ -132,3 +132,18 @@ test "two tabs that fish at once leave the first to a score as the best, and onl
   expect text_of(first, "#best") == "Your best catch here yet!"
   expect stored_best(second).record?.length().seconds() == 30
 }
+
+test "a race that the pilot wins isn't the player's win alone" {
+  set_time_limit(5m)
+  (is_called, length, verdict) = each(
+    (true, 60s, "You and the pilot beat the ghost by 0.5 kg."),
+    (true, 10s, "The ghost won by 0.5 kg."),
+    (false, 60s, "You beat the ghost by 0.5 kg."),
+  )
+  Script.inputs = piloted(until: 60s).1
+  tab = race(trip_a(until: 30s))
+  if is_called { tab.press("h") }
+  wait(length)
+  head_home(tab)
+  expect text_of(tab, "#verdict") == verdict
+}
