@@ -147,3 +147,28 @@ test "a race that the pilot wins isn't the player's win alone" {
   head_home(tab)
   expect text_of(tab, "#verdict") == verdict
 }
+
+test "a win names the pilot exactly when he made a move in that race, however few and whenever" {
+  set_time_limit(5m)
+
+  // The first fish is landed at 26.55 seconds, whoever makes the moves. This ghost's came later.
+  Script.inputs = piloted(until: 30s).1
+  (called_at, helped) = each((0s, 200ms), (28s, 200ms), (10s, 0s))
+  tab = race(Record(piloted(delay: 2s, until: 28s).0))
+  wait(called_at)
+  tab.press("h")
+  wait(helped)
+  tab.press("h")
+  wait(29s - called_at)
+  head_home(tab)
+  winners = if helped > 0s { "You and the pilot" } else { "You" }
+  expect text_of(tab, "#verdict") == "{winners} beat the ghost by 1.21 s."
+
+  // The next race is the player's own.
+  Script.inputs = piloted(until: 60s).1
+  Script.skip_to = 60s
+  tab.click("Race your best")
+  wait(400ms)
+  head_home(tab)
+  expect text_of(tab, "#verdict") == "You beat the ghost by 0.5 kg."
+}
