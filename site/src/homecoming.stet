@@ -17,7 +17,8 @@ pub view Homecoming(outing: Trip) {
 
   <Account heading={headline(outing)} waters={outing.reef} outing={@whole} rival={game.rival}>
     if game.rival is some(rival) {
-      <p id="verdict">{announce(ghost.verdict(@whole.score(), rival.score()))}</p>
+      verdict = ghost.verdict(@whole.score(), rival.score())
+      <p id="verdict">{announce(verdict, game.so_far.is_closed)}</p>
     }
     best = bests.at(outing.reef.name)
     if game.standing != :not_best {
@@ -53,8 +54,9 @@ pub view RaceButton() {
   }
 }
 
-fn announce(verdict: Verdict) -> Text {
+fn announce(verdict: Verdict, has_pilot_fished: Bool) -> Text {
   match verdict {
+    :won(margin) if has_pilot_fished => "You and the pilot beat the ghost by {amount(margin)}."
     :won(margin) => "You beat the ghost by {amount(margin)}."
     :lost(margin) => "The ghost won by {amount(margin)}."
     :dead_heat => "A dead heat."
