@@ -1,4 +1,4 @@
-import test_tabs
+import test_tabs { BoundingBox, css }
 import ./helpers
 
 test "clicking about at random breaks nothing" with test_tabs {
@@ -18,5 +18,26 @@ test "Push off is in sight without scrolling, whichever way a phone is held" wit
   for label in ["Push off", "See your best", "Race your best"] {
     box = tab.bounding_box(label)
     expect box.y + box.height < F64(height) - 16.0 and box.x + box.width < F64(width) - 16.0
+  }
+}
+
+fn is_within(inner: BoundingBox, outer: BoundingBox) -> Bool {
+  outer.x <= inner.x
+    and outer.y <= inner.y
+    and inner.x + inner.width <= outer.x + outer.width
+    and inner.y + inner.height <= outer.y + outer.height
+}
+
+test "at 800x370 with a best saved, the whole of the first screen's card is in sight"
+    with test_tabs {
+  tab = helpers.open_game()
+  helpers.store_best(tab, helpers.trip_a())
+  tab.resize(800, 370)
+  card = tab.bounding_box(css(".shore"))
+  parts = tab.bounding_boxes(css("h1, .instructions li, .reefs, .choices button"))
+  expect parts.size == 10
+    and is_within(card, BoundingBox { x: 0.0, y: 0.0, width: 800.0, height: 370.0 })
+  for i, part in parts {
+    expect is_within(part, card) and not parts[..i].any(other => other.overlaps(part))
   }
 }
