@@ -41,3 +41,27 @@ test "at 800x370 with a best saved, the whole of the first screen's card is in s
     expect is_within(part, card) and not parts[..i].any(other => other.overlaps(part))
   }
 }
+
+test "the first screen's buttons are whole without scrolling, in a window of any size"
+    with test_tabs {
+  set_time_limit(5m)
+  tab = if each(false, true) { helpers.open_on_phone() } else { helpers.open_game() }
+  helpers.store_best(tab, helpers.trip_a(until: 30s))
+
+  // These take in both sides of each size at which shore.css changes.
+  for width in [320, 390, 568, 700, 701, 1280] {
+    for height in [232, 320, 370, 450, 540, 541, 620, 621, 700] {
+      tab.resize(width, height)
+      card = tab.bounding_box(css(".shore"))
+      expect is_within(card, BoundingBox { x: 0.0, y: 0.0, width: F64(width), height: F64(height) })
+      buttons = tab.bounding_boxes(css(".choices button"))
+      expect buttons.size == 3 and buttons.all(button => is_within(button, card))
+    }
+  }
+
+  // Whatever doesn't fit can still be scrolled to.
+  tab.resize(568, 232)
+  tab.click("The Braids")
+  tab.click("Push off")
+  expect tab.name_of(css("#sea")).ends_with("The Braids")
+}
