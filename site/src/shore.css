@@ -1,4 +1,5 @@
 .shore {
+  --edge: 1.6rem;
   position: absolute;
   top: 50%;
   left: 1.5rem;
@@ -8,13 +9,26 @@
   width: 25rem;
   max-height: calc(100% - 2rem);
   padding: 1.6rem;
+  padding-block: var(--edge) 0;
   overflow-y: auto;
+  scroll-padding-bottom: 5rem;
 }
 
 h1 { font-size: 2.9rem; line-height: 0.98; letter-spacing: -0.02em }
 h1 em { display: block; color: var(--rust); font-weight: 400 }
 .lede { font: italic 1.08rem var(--font-heading) }
-.choices { display: flex; gap: 0.4rem }
+
+/* If the card has to scroll, these stay at its foot. */
+.choices {
+  position: sticky;
+  bottom: 0;
+  display: flex;
+  gap: 0.4rem;
+  margin-top: -0.3rem;
+  padding-block: 0.3rem var(--edge);
+  background: var(--paper);
+}
+
 .choices :global(button) { flex: 0 1 auto; min-height: 2.9rem; padding-inline: 0.6rem; font-size: 0.86rem; white-space: normal }
 .choices button.primary { flex: 1; font-size: 1.05rem; white-space: nowrap }
 .about-reef { margin-top: -0.3rem; font: italic 1rem var(--font-heading); text-align: center }
@@ -38,13 +52,13 @@ h1 em { display: block; color: var(--rust); font-weight: 400 }
 }
 
 @media (max-width: 700px), (max-height: 620px) {
-  .shore { gap: 0.6rem; padding: 1rem }
+  .shore { --edge: 1rem; gap: 0.6rem; padding-inline: 1rem }
   h1 { font-size: 1.9rem }
   h1 em { display: inline }
 }
 
 @media (max-height: 540px) {
   .lede, .about-reef, .reefs :global(svg) { display: none }
-  .shore { gap: 0.5rem; padding-block: 0.75rem }
+  .shore { --edge: 0.6rem; gap: 0.5rem; max-height: calc(100% - 1rem) }
   .instructions { gap: 0.2rem; line-height: 1.25 }
 }
