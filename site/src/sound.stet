@@ -3,7 +3,8 @@ import browser
 import storage
 import ./tune { Note }
 
-// A choice that can't be saved lasts for the visit. A notice of that would cover the reel's buttons.
+// A choice that can't be saved lasts for the visit. A notice of that would cover the reel's
+// buttons.
 live muted = storage.slot("muted", false, shows_notice: false)
 pub live is_on = not @muted.value
 
