@@ -1,5 +1,5 @@
 // Plays the built page in Chromium, in real time, for what a page test can't do: a fingertip with a
-// width, a pinch whose zoom lasts, and a restart of the graphics process.
+// width, a mouse's other buttons, a pinch whose zoom lasts, and a restart of the graphics process.
 import { spawn } from "node:child_process";
 import { mkdtempSync, readFileSync, rmSync } from "node:fs";
 import { createServer } from "node:http";
@@ -131,6 +131,19 @@ class Tab {
       const [top, bottom] = [box.top, box.bottom].map(y => (y - offsetTop) * scale);
       return { left, right, top, bottom, x: (left + right) / 2, y: (top + bottom) / 2, text: found.textContent };
     }, target);
+  }
+
+  // Sends "Pressed" or "Released" for a button of the mouse, in the middle of a target.
+  async mouse(type, target, button = "left") {
+    const { x, y } = await this.find(target);
+    await this.send("Input.dispatchMouseEvent", { type: `mouse${type}`, x, y, button, clickCount: 1 });
+  }
+
+  async click(target) {
+    await this.waitFor(target);
+    await this.mouse("Pressed", target);
+    await this.mouse("Released", target);
+    await this.settle();
   }
 
   // Sends "Start", "Move" or "End" for fingertips that are 24 pixels wide.

@@ -21,16 +21,6 @@ function picture(tab) {
 
 const isSame = (one, other) => one.every((value, i) => Math.abs(value - other[i]) <= 2);
 
-async function click(tab, label) {
-  await tab.waitFor(label);
-  const { x, y } = await tab.find(label);
-  for (const type of ["mousePressed", "mouseReleased"]) {
-    await tab.send("Input.dispatchMouseEvent", { type, x, y, button: "left", clickCount: 1 });
-  }
-
-  await tab.settle();
-}
-
 // Returns once the browser can draw again, which a canvas of the test's own tells.
 async function resetGraphics(tab, meanwhile = async () => {}) {
   await tab.run(() => {
@@ -70,8 +60,8 @@ async function assertPainted(tab, where) {
 }
 
 async function inPause(tab) {
-  await click(tab, "Push off");
-  await click(tab, "Pause");
+  await tab.click("Push off");
+  await tab.click("Pause");
   const [before, clock] = [await picture(tab), (await tab.find("#daylight")).text];
   for (const time of ["once", "twice"]) {
     await resetGraphics(tab);
@@ -79,13 +69,13 @@ async function inPause(tab) {
     assert.equal((await tab.find("#daylight")).text, clock);
   }
 
-  await click(tab, "Keep fishing");
+  await tab.click("Keep fishing");
   await tab.until("the picture move on", async () => !isSame(await picture(tab), before));
   await assertPainted(tab, "after the pause");
 }
 
 async function inTrip(tab) {
-  await click(tab, "Push off");
+  await tab.click("Push off");
   await tab.touch("Start", { x: 200, y: 150 });
   await resetGraphics(tab);
   await assertPainted(tab, "in a trip");
@@ -103,14 +93,14 @@ async function ashore(tab) {
   await assertPainted(tab, "before any reset");
   await resetGraphics(tab);
   await assertPainted(tab, "behind the first screen");
-  await resetGraphics(tab, () => click(tab, "The Braids"));
+  await resetGraphics(tab, () => tab.click("The Braids"));
   await assertPainted(tab, "on a reef that was chosen meanwhile");
 }
 
 // Chromium takes a canvas off the GPU once it has been read a few times, so then only the page's
 // spare canvases are lost.
 async function offTheGpu(tab) {
-  await click(tab, "Push off");
+  await tab.click("Push off");
   for (let i = 0; i < 5; i++) {
     await tab.run(() => void document.querySelector("#sea").getContext("2d").getImageData(0, 0, 1, 1));
     await tab.settle();

@@ -218,3 +218,21 @@ test "a best outlasts damage to the saved weights, and a weight that the old gam
   head_home(tab)
   expect text_of(tab, "#best") == wanted
 }
+
+test "the next trip's exact tie doesn't set the best, though that trip stays out for longer" {
+  set_time_limit(5m)
+  tab = open_with_moves_of_a()
+  tab.click("Push off")
+  wait(30s)
+  head_home(tab)
+  expect text_of(tab, "#best") == praise
+
+  tab.click("Fish again")
+  wait(40s)
+  head_home(tab)
+  expect text_of(tab, "#outline") == "Home Lagoon, 0:40 on the water"
+  expect text_of(tab, "#best") == "Your best here is 0.5 kg in 0:26."
+  tab.click("Choose a reef")
+  tab.click("See your best")
+  expect text_of(tab, "#outline") == "Home Lagoon, 0:30 on the water"
+}

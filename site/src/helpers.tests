@@ -2,6 +2,7 @@ import test_tabs { BrowserTab, becomes_true, css, open_blank_tab, wait }
 import ./rules/best { Best }
 import ./rules/pilot
 import ./rules/record { Record }
+import ./rules/reef { Reef }
 import ./rules/reefs
 import ./rules/tick
 import ./rules/trip { Input, Trip }
@@ -125,10 +126,14 @@ pub Scripted is Script {
   }
 }
 
-// Fishes Home Lagoon with seed 3, touching nothing for a while and then making the pilot's moves.
-// With no delay, that's "trip A".
-pub fn piloted(delay: Duration = 0s, until: Duration = 6m) -> (Trip, List<Input>) {
-  var outing = Trip(reefs.all[0], 3), inputs = List<Input>()
+// Fishes a reef with seed 3, touching nothing for a while and then making the pilot's moves. On
+// Home Lagoon with no delay, that's "trip A".
+pub fn piloted(
+  delay: Duration = 0s,
+  until: Duration = 6m,
+  waters: Reef = reefs.all[0],
+) -> (Trip, List<Input>) {
+  var outing = Trip(waters, 3), inputs = List<Input>()
   while outing.ending is none and outing.time < until {
     input = if outing.time < delay { Input {} } else { pilot.steer(outing) }
     outing.advance(input)

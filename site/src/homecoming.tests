@@ -1,9 +1,10 @@
 import test_tabs { BrowserTab, css, wait }
-import ./helpers { center_of, head_home, hold, open_game, push_off, text_of }
+import ./helpers { Scripted, center_of, head_home, hold, open_game, push_off, text_of }
 import ./rules/pilot
 import ./rules/reef { Pool, Reef }
 import ./rules/reefs
 import ./rules/vector { Vector }
+import ./script { Script }
 
 with test_tabs
 
@@ -157,4 +158,18 @@ test "a trip that runs out of fish is praised only if all of them were landed" {
   var outing = Trip(Reef { ..lagoon, pools }, 1)
   while outing.ending is none { outing.advance(pilot.steer(outing)) }
   expect outing.shoal.landings.size == 1 and headline(outing) == wanted
+}
+
+test "a fish that's on the line when the player heads home is neither landed nor lost"
+    with Script = Scripted {} {
+  set_time_limit(5m)
+  Script.inputs = helpers.piloted(until: 45s).1
+  tab = push_off()
+  wait(45s)
+  expect text_of(tab, ".silk") == "Silk 93%"
+  head_home(tab)
+  expect text_of(tab, "h1") == "Home early" and text_of(tab, "#total") == "0.5 kg 1 of 9 fish"
+  expect text_of(tab, "#misses") == "0 pools scared, 0 fish torn free"
+  expect text_of(tab, "#gaits li:last-child") == "Fish on 0:14"
+  expect tab.texts(css(".strike")) == ["1"]
 }

@@ -5,6 +5,7 @@ import ./helpers {
   Scripted, center_of, head_home, open_tiny_game, piloted, race, stored_best, text_of, trip_a,
 }
 import ./rules/record { Record }
+import ./rules/reefs
 import ./script { Script }
 
 // Any trip but a race gets another seed than trip A's.
@@ -171,4 +172,50 @@ test "a win names the pilot exactly when he made a move in that race, however fe
   wait(400ms)
   head_home(tab)
   expect text_of(tab, "#verdict") == "You beat the ghost by 0.5 kg."
+}
+
+test "a best on The Braids is raced there, and belongs to no other reef" {
+  set_time_limit(5m)
+  Script.inputs = piloted(until: 60s, waters: reefs.all[1]).1
+  Script.next_seed = 3
+  tab = open_tiny_game()
+  tab.click("The Braids")
+  tab.click("Push off")
+  wait(60s)
+  head_home(tab)
+  expect text_of(tab, "#total") == "2.2 kg 2 of 7 fish"
+
+  tab.click("Race your best")
+  wait(10s)
+  head_home(tab)
+  expect text_of(tab, "#verdict") == "The ghost won by 2.2 kg."
+  expect text_of(tab, "#best") == "Your best here is 2.2 kg in 0:59."
+
+  tab.click("Choose a reef")
+  expect text_of(tab, ".reefs [aria-pressed=true] strong") == "The Braids"
+  expect tab.texts(css(".reefs small")) == ["No catch yet", "Best: 2.2 kg", "No catch yet"]
+  tab.click("Home Lagoon")
+  expect tab.texts(css(".choices button")) == ["Push off"]
+}
+
+test "a race that the pilot finishes at sunset leaves the next one to the player" {
+  set_time_limit(5m)
+  Script.skip_to = 350s
+  tab = race(trip_a(until: 30s))
+  expect test_tabs.becomes_true(1s, () => text_of(tab, "#daylight") == "0:10 to sunset")
+  Script.skip_to = 0s
+  tab.press("h")
+  wait(10s)
+  expect text_of(tab, "h1") == "The sun has set"
+  expect tab.texts(css(".account button:disabled"))
+    == ["Fish again", "Race your best", "Choose a reef"]
+  expect text_of(tab, "#verdict") == "The ghost won by 0.5 kg."
+  expect text_of(tab, "#helped")
+    == "The pilot fished in this trip, so it doesn't count toward your best."
+
+  tab.press("h")
+  wait(2s)
+  tab.click("Race your best")
+  expect text_of(tab, "#daylight") == "6:00 to sunset"
+  expect text_of(tab, ".pilot button") == "Show me H"
 }

@@ -251,3 +251,12 @@ test "a fish that the pilot is handed too late, and loses, is among the misses" 
   tab.click("Head home")
   expect text_of(tab, "#misses") == "0 pools scared, 1 fish torn free"
 }
+
+test "a right click on the water leaves the pilot in charge, and a left one doesn't" {
+  tab = push_off()
+  tab.press("h")
+  tab.right_click(css("#sea"))
+  expect helm(tab) == pilot_in_charge
+  tab.click(css("#sea"))
+  expect helm(tab) == player_in_charge
+}

@@ -50,3 +50,10 @@ test "the pilot is heard when he's called" with test_tabs, Speaker = Listener {}
   tab.press("h")
   expect notes_heard() > 0
 }
+
+test "Mute in one tab mutes the others" with test_tabs {
+  (first, second) = (helpers.push_off(), helpers.push_off())
+  expect first.is_visible("Mute")
+  second.click("Mute")
+  expect first.is_visible("Unmute") and second.is_visible("Unmute")
+}
