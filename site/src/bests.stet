@@ -34,15 +34,15 @@ pub fn is_behind(outing: Record) -> Bool {
 // Whether a trip holds its reef's best, and if so how much of the trip could be saved.
 pub type Standing = not_best | kept | kept_to_last_landing | not_kept
 
-// Keeps a trip if it's the best yet. `own_best` is the best that it set earlier, if it did.
-pub fn offer(outing: Record, own_best: Score?) -> Standing {
+// Keeps a trip if it's the best yet. `best_already_set` is the best that it set earlier, if it did.
+pub fn offer(outing: Record, best_already_set: Score?) -> Standing {
   // Another tab may have saved something that this one hasn't heard of.
   name = outing.reef_name
   earlier = read_trip(name)
   @trips[name] = earlier
   earlier_weight = save_weight(name, max(outing.grams(), earlier.grams))
   var kept = best.raised_to(earlier, earlier_weight).into_owned()
-  if not kept.offer(outing, own_best) { return :not_best }
+  if not kept.offer(outing, best_already_set) { return :not_best }
 
   is_saved = save_trip(name, kept)
 

@@ -1,10 +1,11 @@
-// The state of the page, and the loop that moves it on.
-import ./bests { Standing }
+// The phases of the page, the trip that it shows, and the loop that moves that on.
+import ./attempt
+import ./bests
 import ./controls
 import ./rules/credit { Credit }
 import ./rules/ghost
 import ./rules/pilot
-import ./rules/record { Record, Score }
+import ./rules/record { Record }
 import ./rules/reef { Reef }
 import ./rules/reefs
 import ./rules/tick
@@ -21,8 +22,12 @@ const tick_ms = F64(tick.length.ms())
 pub type Phase = ashore | fishing | paused | home
 
 pub var phase = Phase.ashore
-pub var waters = reefs.all[0]
 pub var trip = Trip(reefs.all[0], 1)
+
+// This is always the trip's reef. It's kept apart because the trip changes at every tick, even
+// ashore, and a view that read `trip.reef` would be worked out again in every frame.
+pub var waters = reefs.all[0]
+tested claim @waters.name == @trip.reef.name
 
 // The way that the reel is being worked, by whoever is in charge.
 pub live reel = if controls.is_piloted and @phase == :fishing {
@@ -40,47 +45,23 @@ tested claim if @rival is some(rival) {
   @phase != :ashore and rival.reef_name == @trip.reef.name and rival.seed == @trip.seed
 }
 
-// The player's trip as far as its last landing, or all of it once it has ended or the pilot has
-// made a move.
-pub var so_far = Credit()
-
-// What was landed before the pilot made any move.
-pub live own_catch = if @so_far.is_closed and @so_far.record is some(own) {
-  own.score()
-} else {
-  Score { grams: @trip.shoal.grams_landed(), time: @trip.shoal.landings.last()?.time else 0s }
-}
-
-// The best that this trip has set, unless it was found to have been beaten since.
-var own_best: Score? = none
-pub var standing = Standing.not_best
-
-// The page can be closed after any frame, so a reef's best is never behind the player's catch.
-tested claim if @phase != :ashore { bests.weight_at(@trip.reef.name) >= @own_catch.grams }
-
-// Nor is it slower at the same weight, unless this trip couldn't be saved.
-tested claim if @phase != :ashore and @standing != :not_kept and @own_catch.grams > 0 {
-  best = bests.at(@trip.reef.name)
-  best.grams > @own_catch.grams or (best.time() is some(time) and time <= @own_catch.time)
-}
-
 pub fn go_ashore(chosen: Reef) {
   @waters = chosen
-  @trip = Trip(chosen, 1)
-  @rival = none
-  @so_far = Credit()
-  @phase = :ashore
+  begin(:ashore, seed: 1)
 }
 
 pub fn set_out(rival: Record? = none) {
   sound.wake()
   controls.reset()
-  @trip = Trip(@waters, rival?.seed else Script.seed())
+  begin(:fishing, seed: rival?.seed else Script.seed(), rival: rival)
+}
+
+// Nothing of the last trip carries over.
+fn begin(first_phase: Phase, seed: Int, rival: Record? = none) {
+  attempt.reset()
+  @trip = Trip(@waters, seed)
   @rival = rival
-  @so_far = Credit()
-  @own_best = none
-  @standing = :not_best
-  @phase = :fishing
+  @phase = first_phase
 }
 
 pub fn pause() {
@@ -99,23 +80,8 @@ pub fn head_home() {
 
 // Since the last landing, another tab may have beaten the catch, or full storage may have room.
 fn come_home() {
-  @so_far.extend(@trip)
-  offer_catch()
+  attempt.count_trip()
   @phase = :home
-}
-
-fn offer_catch() {
-  outing = @so_far.record else return
-  @standing = bests.offer(outing, @own_best)
-  @own_best = if @standing == :not_best { none } else { outing.score() }
-}
-
-// What was saved can be damaged, or lost to another tab that saves at the same moment.
-task restore_catch {
-  run while @so_far.record is some(outing) and bests.is_behind(outing)
-  restart on bests.weight_at(@waters.name)
-
-  offer_catch()
 }
 
 task run_trip {
@@ -145,10 +111,7 @@ fn follow_player(ticks: Int) {
   for input in Script.moves(controls.input_for(@trip), @trip.time, ticks) {
     landed = @trip.shoal.landings.size
     @trip.advance(input)
-    if @trip.shoal.landings.size > landed {
-      @so_far.extend(@trip)
-      offer_catch()
-    }
+    if @trip.shoal.landings.size > landed { attempt.count_trip() }
   }
 }
 
@@ -161,7 +124,7 @@ fn follow_pilot(ticks: Int) {
   claim never uses bests.offer
 
   for _ in 0..ticks {
-    @so_far.close(@trip)
+    attempt.hand_to_pilot()
     @trip.advance(pilot.steer(@trip))
   }
 }

@@ -1,4 +1,5 @@
 // The end of a trip: the catch, and the chart.
+import ./attempt
 import ./bests { Standing }
 import ./chart { Chart }
 import ./exits { Exits }
@@ -18,18 +19,20 @@ pub view Homecoming(outing: Trip) {
   <Account heading={headline(outing)} waters={outing.reef} outing={@whole} rival={game.rival}>
     if game.rival is some(rival) {
       verdict = ghost.verdict(@whole.score(), rival.score())
-      <p id="verdict">{announce(verdict, game.so_far.is_closed)}</p>
+      <p id="verdict">{announce(verdict, attempt.has_pilot_fished)}</p>
     }
     best = bests.at(outing.reef.name)
-    if game.standing != :not_best {
+    if attempt.standing != :not_best {
       <p id="best">"Your best catch here yet!"</p>
     } else if best.time() is some(time) {
       <p id="best">"Your best here is {words.kilograms(best.grams)} in {words.clock(time)}."</p>
     } else if best.grams > 0 {
       <p id="best">"Your best here is {words.kilograms(best.grams)}."</p>
     }
-    if game.so_far.is_closed { <p id="helped">{what_counts(game.own_catch.grams)}</p> }
-    if warning(bests.is_unsaved, game.standing) is some(text) { <p role="alert">{text}</p> }
+    if attempt.has_pilot_fished {
+      <p id="helped">{what_counts(attempt.landed_by_player.grams)}</p>
+    }
+    if warning(bests.is_unsaved, attempt.standing) is some(text) { <p role="alert">{text}</p> }
     <Exits delay={if outing.ending == :went_home { 0s } else { time_to_notice }}>
       <button class="primary" on.click={game.set_out()}>"Fish again"</button>
       <RaceButton/>

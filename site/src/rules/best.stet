@@ -33,9 +33,9 @@ pub fn Best.is_beaten_by(self, score: Score) -> Bool {
   score.grams > @grams or score.time < (@time() else return true)
 }
 
-// Keeps a trip if it holds the best, and says whether it does. `own_best` is the best that the same
-// trip set earlier, if it did, since a trip doesn't compete with itself.
-pub fn Best.offer(edit self, outing: Record, own_best: Score?) -> Bool {
+// Keeps a trip if it holds the best, and says whether it does. `best_already_set` is the best that
+// the same trip set earlier, if it did, since a trip doesn't compete with itself.
+pub fn Best.offer(edit self, outing: Record, best_already_set: Score?) -> Bool {
   spec grams = outing.prizes.sum(prize => prize.grams)
   spec time = outing.prizes.last()?.time else 0s
   spec time_to_beat = old @record?.prizes.last()?.time
@@ -43,7 +43,7 @@ pub fn Best.offer(edit self, outing: Record, own_best: Score?) -> Bool {
   claim if grams > 0 and grams > old @grams { result }
   claim if grams > 0 and grams == old @grams and old @record is none { result }
   claim if grams > 0 and grams == old @grams and time_to_beat is some(earlier) {
-    result == (time < earlier or (time == earlier and own_best == outing.score()))
+    result == (time < earlier or (time == earlier and best_already_set == outing.score()))
   }
 
   claim if result { identical(@record, some(outing)) } else { identical(self, old self) }
@@ -55,7 +55,7 @@ pub fn Best.offer(edit self, outing: Record, own_best: Score?) -> Bool {
   }
 
   score = outing.score()
-  is_own = score.grams > 0 and own_best == score and @record?.score() == score
+  is_own = score.grams > 0 and best_already_set == score and @record?.score() == score
   if not (is_own or @is_beaten_by(score)) { return false }
   self = Best { grams: score.grams, record: outing }
   true

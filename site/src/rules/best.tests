@@ -53,7 +53,7 @@ type Few = Int where 1 <= it <= 3
 // One of three tabs that are fishing the same reef lands a fish, or ends its trip and sets out
 // again. A trip is known by its seed.
 type Deed = land(TabNumber, hectograms: Few, seconds: Few) | end_trip(TabNumber)
-data Outing { record: Record, own_best: Score? = none }
+data Outing { record: Record, best_already_set: Score? = none }
 
 test "of trips that overlap, the best belongs to the first that reached the best score" (
   deeds: List<Deed>,
@@ -80,8 +80,8 @@ test "of trips that overlap, the best belongs to the first that reached the best
       catches.push((outing.record.seed, outing.record.prizes.sum(prize => prize.grams), time))
     }
 
-    is_best = best.offer(outing.record, outing.own_best)
-    outing.own_best = if is_best { outing.record.score() } else { none }
+    is_best = best.offer(outing.record, outing.best_already_set)
+    outing.best_already_set = if is_best { outing.record.score() } else { none }
 
     winner = catches.sorted_by(((_, grams, time)) => (-grams, time)).first()
     expect best.grams == (winner?.1 else 0) and best.time() == winner?.2
