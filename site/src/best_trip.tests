@@ -12,7 +12,7 @@ const praise = "Your best catch here yet!"
 const both_offers: List<Text> = ["See your best", "Race your best"]
 
 fn open_with_moves_of_a() -> BrowserTab {
-  Script.inputs = piloted().1
+  Script.inputs = piloted().moves
   open_tiny_game()
 }
 
@@ -168,7 +168,7 @@ test "a trip that can't be kept whole is kept as far as its last landing, and sa
 test "a quicker trip that can't be saved leaves the old one as it was" {
   set_time_limit(5m)
   tab = open_with_moves_of_a()
-  slower = Record(piloted(delay: 2s, until: 28s).0)
+  slower = Record(piloted(delay: 2s, until: 28s).outing)
   store_best(tab, slower)
   tab.set_storage_full(true)
   tab.click("Push off")
@@ -187,7 +187,7 @@ test "a trip that's damaged, or replaced by a slower one, is saved again while i
   tab.store(:local, "best/Home Lagoon", "AAAA")
   wait(400ms)
   expect stored_best(tab).record == trip_a(until: 26.55s)
-  store_best(tab, Record(piloted(delay: 2s, until: 28s).0))
+  store_best(tab, Record(piloted(delay: 2s, until: 28s).outing))
   wait(400ms)
   expect stored_best(tab).record == trip_a(until: 26.55s)
 }
@@ -195,7 +195,7 @@ test "a trip that's damaged, or replaced by a slower one, is saved again while i
 test "a quicker trip that this tab never heard of isn't replaced" {
   set_time_limit(5m)
   tab = open_tiny_game()
-  Script.inputs = piloted(delay: 2s).1
+  Script.inputs = piloted(delay: 2s).moves
   tab.click("Push off")
   store_best(tab, trip_a(until: 26.55s), is_heard: false)
   wait(29s)

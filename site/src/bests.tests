@@ -66,7 +66,7 @@ test "a catch that's lighter than the best, or only equals it in more time, does
   if time == "" {
     tab.store(:local, "bests", `{"grams_by_reef":{"Home Lagoon":9100}}`)
   } else {
-    one_fish = Record(piloted(until: 30s).0)
+    one_fish = helpers.trip_a(until: 30s)
     store_best(tab, Record { ..one_fish, prizes: [Prize { ..one_fish.prizes[0], time: 1s }] })
   }
 

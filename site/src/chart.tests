@@ -1,6 +1,5 @@
 import test_tabs { BoundingBox, BrowserTab, css, wait }
 import ./helpers { center_of, open_game, store_best, text_of }
-import ./rules/pilot
 import ./rules/reefs
 import ./rules/trip { Trip }
 
@@ -47,8 +46,7 @@ fn expect_readable(tab: BrowserTab, fish: Int) {
 test "on a phone, the chart's names and numbers can be read without zooming" {
   set_time_limit(5m)
   waters = reefs.all[each(0..3)]
-  var outing = Trip(waters, 3)
-  while outing.ending is none { outing.advance(pilot.steer(outing)) }
+  outing = helpers.piloted(waters: waters).outing
   tab = open_game()
   store_best(tab, Record(outing))
   tab.click(waters.name)
@@ -82,7 +80,7 @@ test "a race's chart has the whole of the ghost's paths, and the slider and figu
     expect points(tab, "#ghost-paths .of-{traveler.name}") == map.points(traveler.path(a.track))
   }
 
-  alone = helpers.piloted(delay: 6m, until: 10s).0
+  alone = helpers.left_alone(until: 10s)
   expect points(tab, "#paths .of-kite") == map.points(Traveler.kite.path(alone.track))
   expect tab.texts(css("#distances li"))
     == Traveler.all.map(traveler => "{traveler.title} {traveler.meters(alone.track)} m")

@@ -10,7 +10,7 @@ with test_tabs, Script = Scripted {}
 
 // Whoever is in charge, the moves are trip A's.
 fn push_off_on_a() -> BrowserTab {
-  Script.inputs = piloted(until: 90s).1
+  Script.inputs = piloted(until: 90s).moves
   tab = open_tiny_game()
   tab.click("Push off")
   tab
@@ -34,7 +34,7 @@ test "the pilot's fish set no best, and nor does one that he hooks for the playe
 
 test "the pilot doesn't beat a best by being quicker" {
   set_time_limit(5m)
-  tab = race(Record(piloted(delay: 2s, until: 28s).0))
+  tab = race(Record(piloted(delay: 2s, until: 28s).outing))
   earlier = all_stored(tab)
   tab.press("h")
   wait(28s)
@@ -93,7 +93,7 @@ fn account(tab: BrowserTab) -> List<Text?> {
 
 test "a whole trip that's handed back and forth is the same trip, and still sets no best" {
   set_time_limit(5m)
-  Script.inputs = piloted().1
+  Script.inputs = piloted().moves
   tab = open_tiny_game()
   tab.click("Push off")
   for _ in 0..42 {

@@ -126,24 +126,30 @@ pub Scripted is Script {
   }
 }
 
+// A trip, and the move that was made at each of its ticks.
+pub data Played { outing: Trip, moves: List<Input> }
+
 // Fishes a reef with seed 3, touching nothing for a while and then making the pilot's moves. On
 // Home Lagoon with no delay, that's "trip A".
-pub fn piloted(
-  delay: Duration = 0s,
-  until: Duration = 6m,
-  waters: Reef = reefs.all[0],
-) -> (Trip, List<Input>) {
-  var outing = Trip(waters, 3), inputs = List<Input>()
+pub fn piloted(delay: Duration = 0s, until: Duration = 6m, waters: Reef = reefs.all[0]) -> Played {
+  var outing = Trip(waters, 3), moves = List<Input>()
   while outing.ending is none and outing.time < until {
     input = if outing.time < delay { Input {} } else { pilot.steer(outing) }
     outing.advance(input)
-    inputs.push(input)
+    moves.push(input)
   }
 
-  (outing, inputs)
+  Played { outing, moves }
 }
 
-pub fn trip_a(until: Duration = 6m) -> Record { Record(piloted(until: until).0) }
+// Trip A's reef and wind, with nobody fishing.
+pub fn left_alone(until: Duration) -> Trip {
+  var outing = Trip(reefs.all[0], 3)
+  while outing.time < until { outing.advance(Input {}) }
+  outing
+}
+
+pub fn trip_a(until: Duration = 6m) -> Record { Record(piloted(until: until).outing) }
 
 // Saves a trip as its reef's only best, as another tab would.
 pub fn store_best(tab: BrowserTab, outing: Record, is_heard: Bool = true) {

@@ -163,7 +163,7 @@ test "a trip that runs out of fish is praised only if all of them were landed" {
 test "a fish that's on the line when the player heads home is neither landed nor lost"
     with Script = Scripted {} {
   set_time_limit(5m)
-  Script.inputs = helpers.piloted(until: 45s).1
+  Script.inputs = helpers.piloted(until: 45s).moves
   tab = push_off()
   wait(45s)
   expect text_of(tab, ".silk") == "Silk 93%"

@@ -11,7 +11,7 @@ fn fish_until_dusk(width: Int, height: Int, fish: Int) -> BrowserTab {
   tab = open_on_phone(120, 120)
   tab.set_frame_rate(4)
   tab.click("Push off")
-  helped = piloted().0.shoal.landings[fish - 1].time.round_up(1s)
+  helped = piloted().outing.shoal.landings[fish - 1].time.round_up(1s)
   tab.press("h")
   wait(helped)
   tab.press("h")
@@ -137,7 +137,7 @@ test "every way out of the end screen is unready for two seconds, unless the pla
 
 test "the end screen is also kept when the last fish ends the trip" {
   set_time_limit(5m)
-  Script.inputs = piloted().1
+  Script.inputs = piloted().moves
   Script.skip_to = 300s
   tab = helpers.push_off()
   expect becomes_true(10s, () => text_of(tab, "h1") == "Every last fish")

@@ -2,7 +2,8 @@ import test_tabs { BrowserTab, css, wait }
 import ./advice
 import ./words
 import ./helpers {
-  Scripted, center_of, head_home, open_tiny_game, piloted, race, stored_best, text_of, trip_a,
+  Scripted, center_of, head_home, left_alone, open_tiny_game, piloted, race, stored_best, text_of,
+  trip_a,
 }
 import ./rules/record { Record }
 import ./rules/reefs
@@ -32,11 +33,11 @@ test "a player who touches nothing loses by the ghost's whole catch, and is left
   expect text_of(tab, "#catch") == "0.0 kg 0 of 9 fish"
   expect text_of(tab, "#ghost-catch") == "Ghost 1.5 kg"
   expect text_of(tab, ".minimap text") == "2 2 2 2 1"
-  alone = piloted(delay: 6m, until: 90s).0
+  alone = left_alone(until: 90s)
   expect center_of(tab, "#you") == alone.fix().canoe
   expect text_of(tab, ".advice") == advice.for_trip(alone).text
   seen = center_of(tab, "#ghost")
-  expect seen == piloted(until: 90s).0.fix().canoe
+  expect seen == piloted(until: 90s).outing.fix().canoe
   expect seen.distance_to(center_of(tab, "#you")).round() == 119.0
 
   tab.click("Pause")
@@ -58,15 +59,16 @@ test "a player who touches nothing loses by the ghost's whole catch, and is left
 
 test "the same catch in less time beats the ghost, and is the next race's ghost" {
   set_time_limit(5m)
-  (quicker, inputs) = piloted(delay: 2s)
-  Script.inputs = inputs
+  quicker = piloted(delay: 2s)
+  Script.inputs = quicker.moves
   tab = race(trip_a())
   wait(306s)
   expect text_of(tab, "#verdict") == "You beat the ghost by 0.14 s."
   expect text_of(tab, "#best") == "Your best catch here yet!"
 
   // Every path is exactly what it would have been with no ghost.
-  expect stored_best(tab).record == Record(quicker) and Record(quicker).prizes[0].time == 27.76s
+  expect stored_best(tab).record == Record(quicker.outing)
+    and Record(quicker.outing).prizes[0].time == 27.76s
   tab.click("Race your best")
   expect ghost_around(tab, 27) == ["Ghost 0.0 kg", "Ghost 0.5 kg"]
 }
@@ -74,7 +76,7 @@ test "the same catch in less time beats the ghost, and is the next race's ghost"
 test "the same catch in more time loses, and in the same time is a dead heat" {
   set_time_limit(5m)
   (delay, verdict) = each((5s, "The ghost won by 0.54 s."), (0s, "A dead heat."))
-  Script.inputs = piloted(delay: delay).1
+  Script.inputs = piloted(delay: delay).moves
   tab = race(trip_a())
   wait(307s)
   expect text_of(tab, "#verdict") == verdict
@@ -84,7 +86,7 @@ test "the same catch in more time loses, and in the same time is a dead heat" {
 
 test "the ghost leaves when its trip ends, and stays the same when the race sets a new best" {
   set_time_limit(5m)
-  Script.inputs = piloted().1
+  Script.inputs = piloted().moves
   tab = race(trip_a(until: 52.72s))
   wait(52.6s)
   expect tab.count(css("#ghost")) == 1
@@ -101,26 +103,26 @@ test "a race keeps its ghost when another tab sets a new best" {
   first = race(trip_a())
   first.click("Pause")
 
-  (quicker, inputs) = piloted(delay: 2s)
-  Script.inputs = inputs
+  quicker = piloted(delay: 2s)
+  Script.inputs = quicker.moves
   second = open_tiny_game()
   second.click("Race your best")
   wait(306s)
   expect text_of(second, "#best") == "Your best catch here yet!"
   second.close()
 
-  Script.inputs = piloted().1
+  Script.inputs = piloted().moves
   first.click("Keep fishing")
   expect ghost_around(first, 26) == ["Ghost 0.0 kg", "Ghost 0.5 kg"]
   wait(280s)
   expect text_of(first, "#verdict") == "A dead heat."
   expect text_of(first, "#best") == "Your best here is 15.3 kg in 5:02."
-  expect stored_best(first).record == Record(quicker)
+  expect stored_best(first).record == Record(quicker.outing)
 }
 
 test "two tabs that fish at once leave the first to a score as the best, and only it is praised" {
   set_time_limit(5m)
-  Script.inputs = piloted().1
+  Script.inputs = piloted().moves
   (first, second) = (open_tiny_game(), open_tiny_game())
   Script.next_seed = 3
   first.click("Push off")
@@ -141,7 +143,7 @@ test "a race that the pilot wins isn't the player's win alone" {
     (true, 10s, "The ghost won by 0.5 kg."),
     (false, 60s, "You beat the ghost by 0.5 kg."),
   )
-  Script.inputs = piloted(until: 60s).1
+  Script.inputs = piloted(until: 60s).moves
   tab = race(trip_a(until: 30s))
   if is_called { tab.press("h") }
   wait(length)
@@ -153,9 +155,9 @@ test "a win names the pilot exactly when he made a move in that race, however fe
   set_time_limit(5m)
 
   // The first fish is landed at 26.55 seconds, whoever makes the moves. This ghost's came later.
-  Script.inputs = piloted(until: 30s).1
+  Script.inputs = piloted(until: 30s).moves
   (called_at, helped) = each((0s, 200ms), (28s, 200ms), (10s, 0s))
-  tab = race(Record(piloted(delay: 2s, until: 28s).0))
+  tab = race(Record(piloted(delay: 2s, until: 28s).outing))
   wait(called_at)
   tab.press("h")
   wait(helped)
@@ -166,7 +168,7 @@ test "a win names the pilot exactly when he made a move in that race, however fe
   expect text_of(tab, "#verdict") == "{winners} beat the ghost by 1.21 s."
 
   // The next race is the player's own.
-  Script.inputs = piloted(until: 60s).1
+  Script.inputs = piloted(until: 60s).moves
   Script.skip_to = 60s
   tab.click("Race your best")
   wait(400ms)
@@ -176,7 +178,7 @@ test "a win names the pilot exactly when he made a move in that race, however fe
 
 test "a best on The Braids is raced there, and belongs to no other reef" {
   set_time_limit(5m)
-  Script.inputs = piloted(until: 60s, waters: reefs.all[1]).1
+  Script.inputs = piloted(until: 60s, waters: reefs.all[1]).moves
   Script.next_seed = 3
   tab = open_tiny_game()
   tab.click("The Braids")

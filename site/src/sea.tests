@@ -160,7 +160,7 @@ test "a ghost's canoe, kite and lure are painted where its trip had them, in the
   tab.resize(1280, 800, pixel_ratio: 2.0)
   wait(400ms)
 
-  (then, alone) = (helpers.piloted(until: 4s).0.fix(), helpers.piloted(delay: 6m, until: 4s).0)
+  (then, alone) = (helpers.piloted(until: 4s).outing.fix(), helpers.left_alone(until: 4s))
   lens = Camera(alone, 1280.0, 800.0)
   for place in [then.canoe, then.kite, then.lure] { expect is_haunted(tab, lens.project(place)) }
   for (from, to) in [(then.canoe + up(1.0), then.kite), (then.kite, then.lure)] {

@@ -1,6 +1,8 @@
 // The pilot in the middle of a trip. The keys and pointers are real here, and aren't scripted.
 import test_tabs { BrowserTab, css, wait }
-import ./helpers { center_of, head_home, number_in, piloted, push_off, race, text_of, trip_a }
+import ./helpers {
+  center_of, head_home, left_alone, number_in, piloted, push_off, race, text_of, trip_a,
+}
 import ./rules/trip { Input, Trip }
 
 with test_tabs
@@ -74,7 +76,7 @@ test "a pause stops the pilot, H does nothing in it, and the reel lights up as h
   click(tab, "Pause")
   tab.press("h")
   wait(5s)
-  expect is_in_step(tab, piloted(until: 10s).0)
+  expect is_in_step(tab, piloted(until: 10s).outing)
   tab.click("Keep fishing")
   expect helm(tab) == pilot_in_charge
   expect_news(tab, 15.24s - 10s, strike)
@@ -110,14 +112,14 @@ test "H calls the pilot, who goes on from where things are" {
   set_time_limit(5m)
   tab = race(trip_a())
   wait(30s)
-  expect is_in_step(tab, piloted(delay: 6m, until: 30s).0)
+  expect is_in_step(tab, left_alone(until: 30s))
   tab.press("h")
   expect_news(tab, 46.07s - 30s, strike)
   expect_news(tab, 57.95s - 46.07s, landing)
   wait(60s - 57.95s)
   expect text_of(tab, "#daylight") == "5:00 to sunset"
   expect text_of(tab, "#catch, #ghost-catch") == "0.5 kg 1 of 9 fish Ghost 1.0 kg"
-  expect is_in_step(tab, piloted(delay: 30s, until: 60s).0)
+  expect is_in_step(tab, piloted(delay: 30s, until: 60s).outing)
 }
 
 test "a new press of Z takes over, and counts at once" {
@@ -147,7 +149,7 @@ test "keys that were held don't take over, though they repeat, and a press on th
   expect_news(tab, 15.24s - 3s, strike)
   for key in ["up", "h"] { tab.key_up(key) }
   wait(16s - 15.24s)
-  expect is_in_step(tab, piloted(until: 16s).0) and helm(tab) == pilot_in_charge
+  expect is_in_step(tab, piloted(until: 16s).outing) and helm(tab) == pilot_in_charge
 
   tab.resize(390, 700)
   tab.point_at(css("#sea"), 110.0, 300.0)
@@ -155,9 +157,9 @@ test "keys that were held don't take over, though they repeat, and a press on th
   expect helm(tab) == player_in_charge
   tab.pointer_up()
   wait(2s)
-  var left_alone = piloted(until: 16s).0
-  while left_alone.time < 18s { left_alone.advance(Input {}) }
-  expect is_in_step(tab, left_alone) and not is_in_step(tab, piloted(until: 18s).0)
+  var taken_over = piloted(until: 16s).outing
+  while taken_over.time < 18s { taken_over.advance(Input {}) }
+  expect is_in_step(tab, taken_over) and not is_in_step(tab, piloted(until: 18s).outing)
 }
 
 test "H and the button each count once, however long a key is held" {

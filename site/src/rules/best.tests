@@ -12,7 +12,7 @@ fn best_of(outing: Record) -> Best {
 
 test "an equal weight sets the best only in less time" {
   (delay, time, is_best) = each((2s, 302.89s, true), (5s, 303.57s, false), (0s, 303.03s, false))
-  (first, second) = (Record(piloted().0), Record(piloted(delay: delay).0))
+  (first, second) = (Record(piloted().outing), Record(piloted(delay: delay).outing))
   var best = best_of(first)
   expect second.score() == Score { grams: 15_300, time }
   expect best.offer(second, none) == is_best
@@ -20,7 +20,7 @@ test "an equal weight sets the best only in less time" {
 }
 
 test "a best with no trip is set by a catch that equals it, but never by an empty one" {
-  (empty, one_fish) = (Record(piloted(until: 5s).0), Record(piloted(until: 30s).0))
+  (empty, one_fish) = (Record(piloted(until: 5s).outing), Record(piloted(until: 30s).outing))
   var best = Best()
   expect not best.offer(empty, none) and best == Best()
   best = raised_to(Frozen.of(best), 500).into_owned()
@@ -32,13 +32,13 @@ test "a best with no trip is set by a catch that equals it, but never by an empt
 }
 
 test "a best reads back exactly, and only for its own reef" {
-  best = if each(true, false) { best_of(Record(piloted().0)) } else { Best(500) }
+  best = if each(true, false) { best_of(Record(piloted().outing)) } else { Best(500) }
   text = best.to_text("Home Lagoon")
   expect from_text(text, "Home Lagoon") == best and from_text(text, "The Braids") is none
 }
 
 test "a best that's cut short, or has any letter changed, isn't read" {
-  short = Record(piloted(until: 30s).0)
+  short = Record(piloted(until: 30s).outing)
   text = best_of(Record { ..short, track: short.track[..3] }).to_text("Home Lagoon")
   for at in 0..text.size {
     expect from_text(text[..at], "Home Lagoon") is none
@@ -93,7 +93,7 @@ test "of trips that overlap, the best belongs to the first that reached the best
 test "the longest trip is kept in under 230 KB" {
   var outing = Trip(reefs.all[0], 3)
   while outing.ending is none { outing.advance(trip.Input {}) }
-  longest = best_of(Record { ..Record(outing), prizes: Record(piloted().0).prizes })
+  longest = best_of(Record { ..Record(outing), prizes: Record(piloted().outing).prizes })
   text = longest.to_text("Home Lagoon")
   expect outing.time == 6m and text.size < 230_000 and from_text(text, "Home Lagoon") == longest
 }

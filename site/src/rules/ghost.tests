@@ -4,11 +4,11 @@ import ./trip { Trip }
 
 test "at every tick, the ghost is close to where its trip was, and is exactly there at each fix" {
   set_time_limit(120s)
-  (whole, inputs) = piloted()
-  ghost = Record(whole)
-  strikes = whole.events.filter(event => event.what is :strike(_))
+  whole = piloted()
+  ghost = Record(whole.outing)
+  strikes = whole.outing.events.filter(event => event.what is :strike(_))
   var outing = Trip(reefs.all[0], 3)
-  for input in inputs {
+  for input in whole.moves {
     outing.advance(input)
     (truth, seen) = (outing.fix(), at(ghost, outing.time) else panic("it left early"))
     expect (seen.canoe - truth.canoe).length() < 0.1 and seen.heading.is_near(truth.heading, 0.35)
@@ -22,7 +22,7 @@ test "at every tick, the ghost is close to where its trip was, and is exactly th
 }
 
 test "the ghost has no jolt as it passes a fix" {
-  ghost = Record(piloted().0)
+  ghost = Record(piloted().outing)
   for fix in ghost.track[1..ghost.track.size - 1] {
     (before, after) = (at(ghost, fix.time - 1ms), at(ghost, fix.time + 1ms))
     for traveler in Traveler.all {
@@ -35,14 +35,14 @@ test "the ghost has no jolt as it passes a fix" {
 }
 
 test "the ghost leaves when its trip ends" {
-  outing = piloted(until: 52.72s).0
+  outing = piloted(until: 52.72s).outing
   ghost = Record(outing)
   expect at(ghost, 0s) == outing.track[0] and at(ghost, 52.72s) == outing.fix()
   expect at(ghost, 52.73s) is none
 }
 
 test "each of the ghost's fish counts from the tick when it was landed" {
-  ghost = Record(piloted().0)
+  ghost = Record(piloted().outing)
   expect [0s, 26.54s, 26.55s, 90s, 303.03s, 6m].map(time => grams_by(ghost, time))
     == [0, 0, 500, 1500, 15_300, 15_300]
 }

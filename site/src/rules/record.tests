@@ -3,7 +3,7 @@ import ./reefs
 import ./trip { Input }
 
 test "a record has the whole of trip A" {
-  outing = piloted().0
+  outing = piloted().outing
   whole = Record(outing)
   expect whole.seed == 3 and whole.length() == 305.03s and whole.track == outing.track
   expect whole.prizes.size == 9 and whole.grams() == 15_300 and whole.prizes[8].time == 303.03s
@@ -15,7 +15,7 @@ test "a record has the whole of trip A" {
 }
 
 test "a record of a trip that's under way ends at the tick when it was made" {
-  outing = piloted(until: 52.72s).0
+  outing = piloted(until: 52.72s).outing
   part = Record(outing)
   expect part.grams() == 1000 and part.track == outing.track + [outing.fix()]
 }
