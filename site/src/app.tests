@@ -45,7 +45,7 @@ test "at 800x370 with a best saved, the whole of the first screen's card is in s
 test "the first screen's buttons are whole without scrolling, in a window of any size"
     with test_tabs {
   set_time_limit(5m)
-  tab = if each(false, true) { helpers.open_on_phone() } else { helpers.open_game() }
+  tab = helpers.open_game(has_touch: each(false, true))
   helpers.store_best(tab, helpers.trip_a(until: 30s))
 
   // These take in both sides of each size at which shore.css changes.

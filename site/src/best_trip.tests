@@ -1,7 +1,7 @@
 import test_tabs { BrowserTab, css, role, wait }
 import ./helpers {
-  Scripted, all_stored, head_home, open_tiny_game, piloted, store_best, stored_best, text_of,
-  trip_a,
+  Scripted, account, all_stored, bests_shown, head_home, open_tiny_game, open_with_moves_of_a,
+  piloted, reload, store_best, stored_best, text_of, trip_a, weights,
 }
 import ./rules/record { Prize, Record }
 import ./script { Script }
@@ -11,18 +11,6 @@ with test_tabs, Script = Scripted {}
 const praise = "Your best catch here yet!"
 const both_offers: List<Text> = ["See your best", "Race your best"]
 
-fn open_with_moves_of_a() -> BrowserTab {
-  Script.inputs = piloted().moves
-  open_tiny_game()
-}
-
-fn reload(tab: BrowserTab) {
-  tab.reload()
-  tab.set_frame_rate(5)
-}
-
-fn lagoon_best(tab: BrowserTab) -> Text { tab.texts(css(".reefs small"))[0] }
-
 // Fills the browser's real storage, but for this many letters. Once the page has saved a weight,
 // Stet takes about 100 of them for itself.
 fn leave_room(tab: BrowserTab, letters: Int) {
@@ -31,22 +19,6 @@ fn leave_room(tab: BrowserTab, letters: Int) {
 }
 
 fn offers(tab: BrowserTab) -> List<Text> { tab.texts(css(".choices button"))[1..] }
-
-// Everything about the catch and the chart, at the end of the trip and in the middle of it.
-fn account(tab: BrowserTab) -> List<Text?> {
-  var seen = List<Text?>()
-  for moment in [tab.value("Retrace the trip"), "200"] {
-    tab.type("Retrace the trip", moment)
-    seen.push(
-      text_of(tab, "#outline, #total, #landed li, #misses, figure li, #moment, figure text")
-    )
-    for drawn in [".path.of-canoe", ".path.of-kite", ".path.of-lure", ".lines"] {
-      seen.push(tab.attribute(css(drawn), "points") else panic("nothing is drawn"))
-    }
-  }
-
-  seen
-}
 
 test "a trip that ends is kept whole, and can be seen after a reload" {
   set_time_limit(5m)
@@ -81,7 +53,7 @@ test "a reload leaves the best trip as far as its last landing" {
   tab.click("Push off")
   wait(60s)
   reload(tab)
-  expect lagoon_best(tab) == "Best: 1.0 kg" and stored_best(tab).record == trip_a(until: 52.72s)
+  expect bests_shown(tab)[0] == "Best: 1.0 kg" and stored_best(tab).record == trip_a(until: 52.72s)
   tab.click("See your best")
   expect text_of(tab, "#total") == "1.0 kg 2 of 9 fish"
   expect text_of(tab, "#moment") == "Retrace the trip: 0:52"
@@ -111,11 +83,11 @@ test "a best with no trip keeps its weight, has no time, and is set by a catch t
     store_best(tab, trip_a(until: 26.55s))
     tab.store(:local, "best/Home Lagoon", tab.stored(:local, "best/Home Lagoon")?.first_bytes(900))
   } else {
-    tab.store(:local, "bests", `{"grams_by_reef":{"Home Lagoon":500}}`)
+    tab.store(:local, "bests", weights([("Home Lagoon", 500)]))
   }
 
   reload(tab)
-  expect lagoon_best(tab) == "Best: 0.5 kg" and offers(tab).is_empty()
+  expect bests_shown(tab)[0] == "Best: 0.5 kg" and offers(tab).is_empty()
   tab.click("Push off")
   head_home(tab)
   expect text_of(tab, "#best") == "Your best here is 0.5 kg."
@@ -140,7 +112,7 @@ test "with room for a weight but not for its trip, the weight is saved" {
     == ["The weight is saved, but this trip couldn't be kept on this device."]
 
   reload(tab)
-  expect lagoon_best(tab) == "Best: 15.3 kg" and offers(tab).is_empty()
+  expect bests_shown(tab)[0] == "Best: 15.3 kg" and offers(tab).is_empty()
 }
 
 test "a weight takes the room of the trip that it beat, if there's no other" {
@@ -150,7 +122,7 @@ test "a weight takes the room of the trip that it beat, if there's no other" {
   leave_room(tab, 0)
   tab.click("Push off")
   wait(54s)
-  expect tab.stored(:local, "bests") == `{"grams_by_reef":{"Home Lagoon":1000}}`
+  expect tab.stored(:local, "bests") == weights([("Home Lagoon", 1000)])
 }
 
 test "a trip that can't be kept whole is kept as far as its last landing, and says so" {
@@ -208,11 +180,11 @@ test "a quicker trip that this tab never heard of isn't replaced" {
 test "a best outlasts damage to the saved weights, and a weight that the old game beat has no trip" {
   tab = open_tiny_game()
   store_best(tab, trip_a(until: 52.72s))
-  (weights, wanted) = each(
-    (`{"grams_by_reef":{"Home`, "Your best here is 1.0 kg in 0:52."),
-    (`{"grams_by_reef":{"Home Lagoon":1500}}`, "Your best here is 1.5 kg."),
+  (saved, wanted) = each(
+    (weights([("Home Lagoon", 1000)]).first_bytes(23), "Your best here is 1.0 kg in 0:52."),
+    (weights([("Home Lagoon", 1500)]), "Your best here is 1.5 kg."),
   )
-  tab.store(:local, "bests", weights)
+  tab.store(:local, "bests", saved)
   reload(tab)
   tab.click("Push off")
   head_home(tab)

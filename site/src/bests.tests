@@ -1,7 +1,7 @@
 import test_tabs { BrowserTab, becomes_true, css, role, wait }
 import ./helpers {
-  all_stored, head_home, hold, land_a_keeltail, open_game, open_tiny_game, piloted, store_best,
-  text_of,
+  all_stored, bests_shown, damaged_weights, head_home, hold, land_a_keeltail, open_game,
+  open_tiny_game, reload, store_best, text_of, weights,
 }
 import ./words
 import ./rules/pilot
@@ -26,19 +26,14 @@ fn haul_it_in(tab: BrowserTab) -> Text {
   "{helpers.number_in(tab, ".advice")} kg"
 }
 
-fn bests_after_reload(tab: BrowserTab) -> List<Text> {
-  tab.reload()
-  tab.set_frame_rate(5)
-  tab.texts(css(".reefs small"))
-}
-
 test "a landed fish counts toward its reef's best, though a reload abandons the trip" {
   set_time_limit(5m)
   tab = open_tiny_game()
   tab.click("Push off")
   hook_a_keeltail(tab)
   weight = haul_it_in(tab)
-  expect bests_after_reload(tab) == ["Best: {weight}", "No catch yet", "No catch yet"]
+  reload(tab)
+  expect bests_shown(tab) == ["Best: {weight}", "No catch yet", "No catch yet"]
   expect tab.is_visible("Push off") and tab.browser_messages().is_empty()
 }
 
@@ -54,7 +49,7 @@ test "each fish adds to the best, and the trip that set it is praised" {
   expect becomes_true(1m, () => text_of(tab, ".advice").starts_with("Keeltail on!"))
   _ = haul_it_in(tab)
   expect text_of(tab, "#catch") == "1.0 kg 2 of 9 fish"
-  expect tab.stored(:local, "bests") == `{"grams_by_reef":{"Home Lagoon":1000}}`
+  expect tab.stored(:local, "bests") == weights([("Home Lagoon", 1000)])
   head_home(tab)
   expect text_of(tab, "#best") == "Your best catch here yet!"
 }
@@ -64,7 +59,7 @@ test "a catch that's lighter than the best, or only equals it in more time, does
   tab = open_tiny_game()
   (best, time) = each(("9.1 kg", ""), ("0.5 kg", " in 0:01"))
   if time == "" {
-    tab.store(:local, "bests", `{"grams_by_reef":{"Home Lagoon":9100}}`)
+    tab.store(:local, "bests", weights([("Home Lagoon", 9100)]))
   } else {
     one_fish = helpers.trip_a(until: 30s)
     store_best(tab, Record { ..one_fish, prizes: [Prize { ..one_fish.prizes[0], time: 1s }] })
@@ -77,7 +72,8 @@ test "a catch that's lighter than the best, or only equals it in more time, does
   expect all_stored(tab) == earlier
   head_home(tab)
   expect text_of(tab, "#best") == "Your best here is {best}{time}."
-  expect bests_after_reload(tab)[0] == "Best: {best}"
+  reload(tab)
+  expect bests_shown(tab)[0] == "Best: {best}"
 }
 
 test "neither the pilot's catch nor a fish on the line counts" {
@@ -87,12 +83,14 @@ test "neither the pilot's catch nor a fish on the line counts" {
 
   tab = open_tiny_game()
   wait(shown.time + 2s)
-  expect bests_after_reload(tab) == no_bests
+  reload(tab)
+  expect bests_shown(tab) == no_bests
 
   tab.click("Push off")
   hook_a_keeltail(tab)
   wait(1s)
-  expect bests_after_reload(tab) == no_bests
+  reload(tab)
+  expect bests_shown(tab) == no_bests
 }
 
 test "a catch is saved again if it's lost to damage, or to another tab's save, during the trip" {
@@ -101,10 +99,11 @@ test "a catch is saved again if it's lost to damage, or to another tab's save, d
   tab.click("Push off")
   hook_a_keeltail(tab)
   weight = haul_it_in(tab)
-  tab.store(:local, "bests", `{"grams_by_reef":{"Home Lagoon":"a lot`)
+  tab.store(:local, "bests", damaged_weights())
   tab.click("Pause")
-  tab.store(:local, "bests", `{"grams_by_reef":{"The Braids":9100}}`)
-  expect bests_after_reload(tab) == ["Best: {weight}", "Best: 9.1 kg", "No catch yet"]
+  tab.store(:local, "bests", weights([("The Braids", 9100)]))
+  reload(tab)
+  expect bests_shown(tab) == ["Best: {weight}", "Best: 9.1 kg", "No catch yet"]
 }
 
 test "a failed save is told of once the trip is over, and is made when there's room" {
@@ -124,13 +123,14 @@ test "a failed save is told of once the trip is over, and is made when there's r
   tab.set_storage_full(false)
   head_home(tab)
   expect tab.count(role(:alert)) == 0
-  expect bests_after_reload(tab)[0] == "Best: {weight}"
+  reload(tab)
+  expect bests_shown(tab)[0] == "Best: {weight}"
 }
 
 test "a heavier catch becomes its reef's best, and an empty trip doesn't erase it" {
   set_time_limit(5m)
   tab = open_game()
-  tab.store(:local, "bests", `{"grams_by_reef":{"Home Lagoon":300,"The Braids":9100}}`)
+  tab.store(:local, "bests", weights([("Home Lagoon", 300), ("The Braids", 9100)]))
   tab.click("Push off")
   weight = land_a_keeltail(tab)
   head_home(tab)
@@ -140,16 +140,16 @@ test "a heavier catch becomes its reef's best, and an empty trip doesn't erase i
   tab.click("Fish again")
   head_home(tab)
   expect text_of(tab, "#best") == "Your best here is {weight} in {words.clock(time)}."
-  tab.reload()
-  expect tab.texts(css(".reefs small")) == ["Best: {weight}", "Best: 9.1 kg", "No catch yet"]
+  reload(tab)
+  expect bests_shown(tab) == ["Best: {weight}", "Best: 9.1 kg", "No catch yet"]
 }
 
 test "a catch is shown even if what's saved is unreadable, and nothing more can be saved" {
   set_time_limit(5m)
   tab = open_game()
-  tab.store(:local, "bests", `{"grams_by_reef":{"Home Lagoon":"a lot`)
-  tab.reload()
-  expect tab.texts(css(".reefs small")) == ["No catch yet", "No catch yet", "No catch yet"]
+  tab.store(:local, "bests", damaged_weights())
+  reload(tab)
+  expect bests_shown(tab) == no_bests
 
   tab.set_storage_full(true)
   tab.click("Push off")
@@ -162,9 +162,9 @@ test "a heavier best that another tab sets during a trip is kept" {
   set_time_limit(5m)
   tab = helpers.push_off()
   _ = land_a_keeltail(tab)
-  tab.store(:local, "bests", `{"grams_by_reef":{"Home Lagoon":900}}`, is_heard: false)
+  tab.store(:local, "bests", weights([("Home Lagoon", 900)]), is_heard: false)
   head_home(tab)
   expect text_of(tab, "#best") == "Your best here is 0.9 kg."
-  tab.reload()
-  expect tab.texts(css(".reefs small"))[0] == "Best: 0.9 kg"
+  reload(tab)
+  expect bests_shown(tab)[0] == "Best: 0.9 kg"
 }

@@ -1,5 +1,5 @@
 import test_tabs { BoundingBox, BrowserTab, css, wait }
-import ./helpers { center_of, open_game, store_best, text_of }
+import ./helpers { center_of, open_game, points_of, store_best, text_of }
 import ./rules/reefs
 import ./rules/trip { Trip }
 
@@ -17,10 +17,6 @@ fn gap(box: BoundingBox, disc: BoundingBox) -> F64 {
   middle.distance_to(nearest) - disc.width / 2.0
 }
 
-fn overlap(a: BoundingBox, b: BoundingBox) -> Bool {
-  a.x < b.x + b.width and b.x < a.x + a.width and a.y < b.y + b.height and b.y < a.y + a.height
-}
-
 // These are the browser's own measures. A word's box has a little room around its letters.
 fn expect_readable(tab: BrowserTab, fish: Int) {
   edges = tab.bounding_box(picture)
@@ -34,7 +30,7 @@ fn expect_readable(tab: BrowserTab, fish: Int) {
   }
 
   for i, name in names {
-    expect not names[..i].any(other => overlap(name, other))
+    expect not names[..i].any(other => name.overlaps(other))
     expect discs.all(disc => gap(name, disc) > -2.0)
   }
 
@@ -60,13 +56,9 @@ test "on a phone, the chart's names and numbers can be read without zooming" {
   expect_readable(tab, outing.shoal.fish.size)
 }
 
-fn points(tab: BrowserTab, selector: Str) -> Text? { tab.attribute(css(selector), "points") }
-
 // Races a ghost for ten seconds without touching anything.
 fn race_home(rival: Record) -> BrowserTab {
-  tab = helpers.open_tiny_game()
-  store_best(tab, rival)
-  tab.click("Race your best")
+  tab = helpers.race(rival)
   wait(10s)
   helpers.head_home(tab)
   tab
@@ -77,11 +69,11 @@ test "a race's chart has the whole of the ghost's paths, and the slider and figu
   a = helpers.trip_a()
   tab = race_home(a)
   for traveler in Traveler.all {
-    expect points(tab, "#ghost-paths .of-{traveler.name}") == map.points(traveler.path(a.track))
+    expect points_of(tab, "#ghost-paths .of-{traveler.name}") == map.points(traveler.path(a.track))
   }
 
   alone = helpers.left_alone(until: 10s)
-  expect points(tab, "#paths .of-kite") == map.points(Traveler.kite.path(alone.track))
+  expect points_of(tab, "#paths .of-kite") == map.points(Traveler.kite.path(alone.track))
   expect tab.texts(css("#distances li"))
     == Traveler.all.map(traveler => "{traveler.title} {traveler.meters(alone.track)} m")
   expect text_of(tab, "#gaits li") == "Sinking 0:10 Skipping 0:00 Flying 0:00 Fish on 0:00"

@@ -240,7 +240,7 @@ fn tap_with_second_finger(tab: BrowserTab, label: Str) {
 }
 
 test "Pause takes a tap while another finger is on the water" {
-  tab = helpers.open_on_phone()
+  tab = helpers.open_game(has_touch: true)
   tab.tap("Push off")
   touch_at(tab, :north, 1)
   wait(1.2s)
@@ -254,7 +254,7 @@ test "Pause takes a tap while another finger is on the water" {
 }
 
 test "Mute takes a tap while another finger lets out line, and the line goes on running out" {
-  tab = helpers.open_on_phone()
+  tab = helpers.open_game(has_touch: true)
   tab.tap("Push off")
   touch_at(tab, :let_out, 1)
   wait(400ms)

@@ -1,5 +1,5 @@
 import test_tabs { becomes_true, css, role, wait }
-import ./helpers { push_off, text_of }
+import ./helpers { push_off, text_of, weights }
 
 with test_tabs
 
@@ -67,7 +67,7 @@ test "the sound stays off after a reload" {
 }
 
 test "with full storage, Mute works for the visit, and leaves the reel in reach" {
-  tab = helpers.open_on_phone()
+  tab = helpers.open_game(has_touch: true)
   tab.set_storage_full(true)
   tab.tap("Push off")
   let_out = helpers.middle_of(tab, "Let out")
@@ -85,7 +85,7 @@ test "with full storage, Mute works for the visit, and leaves the reel in reach"
 test "whatever is saved or can't be, no button of a trip puts a notice over the controls" {
   set_time_limit(5m)
   (saved, is_full): (Text?, Bool) = (each(none, "true", "false", "damaged"), each(false, true))
-  tab = helpers.open_on_phone()
+  tab = helpers.open_game(has_touch: true)
   tab.store(:local, "muted", saved)
   tab.reload()
   tab.set_storage_full(is_full)
@@ -106,7 +106,7 @@ test "whatever is saved or can't be, no button of a trip puts a notice over the 
 
   // Neither a look at another tab nor a save of that tab's undoes the choice.
   tab.hide()
-  tab.store(:local, "bests", `{"grams_by_reef":{"The Braids":500}}`)
+  tab.store(:local, "bests", weights([("The Braids", 500)]))
   tab.show()
   tab.tap("Keep fishing")
   expect tab.is_visible(if was_muted { "Mute" } else { "Unmute" }) and tab.count(role(:alert)) == 0

@@ -1,24 +1,18 @@
 // What becomes of a reef's best when the pilot has a hand in a trip.
 import test_tabs { BrowserTab, css, wait }
 import ./helpers {
-  Scripted, all_stored, head_home, open_tiny_game, piloted, race, stored_best, text_of, trip_a,
+  Scripted, account, all_stored, bests_shown, head_home, open_with_moves_of_a, piloted, race,
+  reload, stored_best, text_of, trip_a, weights,
 }
 import ./rules/record { Record }
 import ./script { Script }
 
 with test_tabs, Script = Scripted {}
 
-// Whoever is in charge, the moves are trip A's.
-fn push_off_on_a() -> BrowserTab {
-  Script.inputs = piloted(until: 90s).moves
-  tab = open_tiny_game()
-  tab.click("Push off")
-  tab
-}
-
 test "the pilot's fish set no best, and nor does one that he hooks for the player to land" {
   set_time_limit(5m)
-  tab = push_off_on_a()
+  tab = open_with_moves_of_a()
+  tab.click("Push off")
   tab.press("h")
   wait(52s)
   tab.press("h")
@@ -28,8 +22,8 @@ test "the pilot's fish set no best, and nor does one that he hooks for the playe
   expect tab.count(css("#best")) == 0 and stored_best(tab).grams == 0
   expect text_of(tab, "#helped")
     == "The pilot fished in this trip, so it doesn't count toward your best."
-  tab.reload()
-  expect tab.texts(css(".reefs small"))[0] == "No catch yet"
+  reload(tab)
+  expect bests_shown(tab)[0] == "No catch yet"
 }
 
 test "the pilot doesn't beat a best by being quicker" {
@@ -44,7 +38,8 @@ test "the pilot doesn't beat a best by being quicker" {
 
 test "what the player landed before the call is kept, with none of the pilot's fish or paths" {
   set_time_limit(5m)
-  tab = push_off_on_a()
+  tab = open_with_moves_of_a()
+  tab.click("Push off")
   wait(30s)
   tab.press("h")
   wait(30s)
@@ -63,12 +58,13 @@ test "what the player landed before the call is kept, with none of the pilot's f
   expect text_of(tab, "#helped")
     == "Only the 0.5 kg that you landed before the pilot fished counts toward your best."
   expect stored_best(tab).record == trip_a(until: 30s)
-  expect tab.stored(:local, "bests") == `{"grams_by_reef":{"Home Lagoon":500}}`
+  expect tab.stored(:local, "bests") == weights([("Home Lagoon", 500)])
 }
 
 test "a call costs nothing if it's taken back before he moves, or was made in an earlier trip" {
   set_time_limit(5m)
-  tab = push_off_on_a()
+  tab = open_with_moves_of_a()
+  tab.click("Push off")
   tab.press("h")
   wait(1s)
   head_home(tab)
@@ -80,21 +76,9 @@ test "a call costs nothing if it's taken back before he moves, or was made in an
   expect stored_best(tab).record == trip_a(until: 28s) and tab.count(css("#helped")) == 0
 }
 
-// The catch, the misses and the three paths.
-fn account(tab: BrowserTab) -> List<Text?> {
-  var seen = List<Text?>()
-  seen.push(text_of(tab, "#outline, #total, #landed li, #misses, figure li, #paths ~ g text"))
-  for traveler in ["canoe", "kite", "lure"] {
-    seen.push(tab.attribute(css("#paths .of-{traveler}"), "points") else panic("nothing is drawn"))
-  }
-
-  seen
-}
-
 test "a whole trip that's handed back and forth is the same trip, and still sets no best" {
   set_time_limit(5m)
-  Script.inputs = piloted().moves
-  tab = open_tiny_game()
+  tab = open_with_moves_of_a()
   tab.click("Push off")
   for _ in 0..42 {
     wait(7.2s)

@@ -9,18 +9,13 @@ import ./rules/trip { Input, Trip }
 import ./rules/vector { Vector }
 import ./script { Script }
 
-// A small window and few frames make a long trip quick to test.
-pub fn open_game() -> BrowserTab {
-  tab = open_blank_tab()
-  tab.resize(390, 700)
-  tab.visit("/")
-  tab.set_frame_rate(5)
-  tab
-}
+// This lets a helper set the moves. A test that calls one needs a `Scripted` of its own.
+with Script = Scripted {}
 
-pub fn open_on_phone(width: Int = 390, height: Int = 700) -> BrowserTab {
+// A small window and few frames make a long trip quick to test.
+pub fn open_game(width: Int = 390, height: Int = 700, has_touch: Bool = false) -> BrowserTab {
   tab = open_blank_tab()
-  tab.add_touch_screen()
+  if has_touch { tab.add_touch_screen() }
   tab.resize(width, height)
   tab.visit("/")
   tab.set_frame_rate(5)
@@ -28,10 +23,11 @@ pub fn open_on_phone(width: Int = 390, height: Int = 700) -> BrowserTab {
 }
 
 // A tiny window is much quicker to paint, for a test that reads only words.
-pub fn open_tiny_game() -> BrowserTab {
-  tab = open_game()
-  tab.resize(120, 120)
-  tab
+pub fn open_tiny_game() -> BrowserTab { open_game(120, 120) }
+
+pub fn reload(tab: BrowserTab) {
+  tab.reload()
+  tab.set_frame_rate(5)
 }
 
 pub fn push_off() -> BrowserTab {
@@ -52,6 +48,30 @@ pub fn center_of(tab: BrowserTab, selector: Str) -> Vector {
   x = tab.attribute(css(selector), "cx")?.to_float() else panic("no cx")
   y = tab.attribute(css(selector), "cy")?.to_float() else panic("no cy")
   Vector { x, y }
+}
+
+// The points of a path or a line on a map.
+pub fn points_of(tab: BrowserTab, selector: Str) -> Text {
+  tab.attribute(css(selector), "points") else panic("nothing is drawn")
+}
+
+// What the first screen says of each reef's best.
+pub fn bests_shown(tab: BrowserTab) -> List<Text> { tab.texts(css(".reefs small")) }
+
+// Everything about the catch and the chart, at the end of the trip and in the middle of it.
+pub fn account(tab: BrowserTab) -> List<Text> {
+  var seen = List<Text>()
+  for moment in [tab.value("Retrace the trip"), "200"] {
+    tab.type("Retrace the trip", moment)
+    seen.push(
+      text_of(tab, "#outline, #total, #landed li, #misses, figure li, #moment, figure text")
+    )
+    for drawn in [".path.of-canoe", ".path.of-kite", ".path.of-lure", ".lines"] {
+      seen.push(points_of(tab, drawn))
+    }
+  }
+
+  seen
 }
 
 // The pixel of the window that's in the middle of an element.
@@ -151,12 +171,28 @@ pub fn left_alone(until: Duration) -> Trip {
 
 pub fn trip_a(until: Duration = 6m) -> Record { Record(piloted(until: until).outing) }
 
+// A tiny game in which the player's moves are trip A's, as the pilot's are too.
+pub fn open_with_moves_of_a() -> BrowserTab {
+  Script.inputs = piloted().moves
+  open_tiny_game()
+}
+
+// Saved weights, in grams for each reef. This is written by hand, and not by the page's own code,
+// so that the tests notice if what's saved today stops opening.
+pub fn weights(grams_by_reef: [(Str, Int)]) -> Text {
+  entries = grams_by_reef.map(((name, grams)) => "\"{name}\":{grams}").join(",")
+  "\{\"grams_by_reef\":\{{entries}}}"
+}
+
+// Saved weights that break off before the first number.
+pub fn damaged_weights() -> Text { weights([("Home Lagoon", 500)]).replace("500}}", "\"a lot") }
+
 // Saves a trip as its reef's only best, as another tab would.
 pub fn store_best(tab: BrowserTab, outing: Record, is_heard: Bool = true) {
   var kept = Best()
   expect kept.offer(outing, none)
   name = outing.reef_name
-  tab.store(:local, "bests", "\{\"grams_by_reef\":\{\"{name}\":{kept.grams}}}", is_heard: is_heard)
+  tab.store(:local, "bests", weights([(name, kept.grams)]), is_heard: is_heard)
   tab.store(:local, "best/{name}", kept.to_text(name), is_heard: is_heard)
 }
 

@@ -9,11 +9,10 @@ import ./script { Script }
 with test_tabs
 
 // The points of a path, as they're drawn on the chart.
-fn drawn_path(tab: BrowserTab, name: Str) -> List<Vector> { points_of(tab, ".path.of-{name}") }
+fn drawn_path(tab: BrowserTab, name: Str) -> List<Vector> { places_on(tab, ".path.of-{name}") }
 
-fn points_of(tab: BrowserTab, selector: Str) -> List<Vector> {
-  points = tab.attribute(css(selector), "points") else panic("no path")
-  points.words().list().map(pair => {
+fn places_on(tab: BrowserTab, selector: Str) -> List<Vector> {
+  helpers.points_of(tab, selector).words().list().map(pair => {
     numbers = pair.split(',').list().filter_map(number => number.to_float())
     Vector { x: numbers[0], y: numbers[1] }
   })
@@ -68,7 +67,7 @@ test "the chart has each of the three paths, from where it began to where it end
   expect canoe[20].y < kite[20].y < lure[20].y
   tab.type("Retrace the trip", "20")
   expect text_of(tab, "#moment") == "Retrace the trip: 0:05"
-  expect points_of(tab, ".lines") == [canoe[20], kite[20], lure[20]]
+  expect places_on(tab, ".lines") == [canoe[20], kite[20], lure[20]]
 
   for i, (name, path) in [("canoe", canoe), ("kite", kite), ("lure", lure)] {
     expect center_of(tab, ".now.of-{name}").distance_to(path[20]) < 0.1

@@ -1,6 +1,6 @@
 // Which presses leave the end screen.
 import test_tabs { BrowserTab, becomes_true, css, wait }
-import ./helpers { Scripted, middle_of, open_on_phone, piloted, text_of, touch }
+import ./helpers { Scripted, middle_of, open_game, piloted, text_of, touch }
 import ./rules/vector { Vector }
 import ./script { Script }
 
@@ -8,7 +8,7 @@ with test_tabs, Script = Scripted {}
 
 // Pushes off, lets the pilot land some fish, and waits until the clock says 0:02.
 fn fish_until_dusk(width: Int, height: Int, fish: Int) -> BrowserTab {
-  tab = open_on_phone(120, 120)
+  tab = open_game(120, 120, has_touch: true)
   tab.set_frame_rate(4)
   tab.click("Push off")
   helped = piloted().outing.shoal.landings[fish - 1].time.round_up(1s)
@@ -46,7 +46,7 @@ const exits: List<Text> = ["Fish again", "Race your best", "Choose a reef"]
 // A trip with a best to race, and a quarter of a second to go. It also returns where each way out
 // of its end screen will be.
 fn last_moment() -> (BrowserTab, List<Vector>) {
-  tab = helpers.open_game()
+  tab = open_game()
   tab.set_frame_rate(4)
   helpers.store_best(tab, helpers.trip_a(until: 30s))
   tab.click("Push off")

@@ -2,8 +2,8 @@ import test_tabs { BrowserTab, css, wait }
 import ./advice
 import ./words
 import ./helpers {
-  Scripted, center_of, head_home, left_alone, open_tiny_game, piloted, race, stored_best, text_of,
-  trip_a,
+  Scripted, bests_shown, center_of, head_home, left_alone, open_tiny_game, piloted, race,
+  stored_best, text_of, trip_a,
 }
 import ./rules/record { Record }
 import ./rules/reefs
@@ -195,7 +195,7 @@ test "a best on The Braids is raced there, and belongs to no other reef" {
 
   tab.click("Choose a reef")
   expect text_of(tab, ".reefs [aria-pressed=true] strong") == "The Braids"
-  expect tab.texts(css(".reefs small")) == ["No catch yet", "Best: 2.2 kg", "No catch yet"]
+  expect bests_shown(tab) == ["No catch yet", "Best: 2.2 kg", "No catch yet"]
   tab.click("Home Lagoon")
   expect tab.texts(css(".choices button")) == ["Push off"]
 }

@@ -8,20 +8,22 @@ import ./rules/vector { Vector, polar, up }
 
 with test_tabs
 
-// The color at a place in the world, while the canoe is still near its start.
-fn color_of(tab: BrowserTab, place: Vector) -> TestColor {
-  pixel = Camera(Trip(reefs.all[0], 1), 1280.0, 800.0).project(place)
+// Where a place is painted behind the first screen, whose card moves the picture 200 pixels right.
+fn pixel_of(outing: Trip, place: Vector) -> Vector {
+  Camera(outing, 1280.0, 800.0).project(place) + Vector { x: 200.0 }
+}
 
-  // The picture is 200 pixels to the right, to clear the first screen's card.
-  tab.color_at(css("#sea"), pixel.x + 200.0, pixel.y)
+fn paint_at(tab: BrowserTab, pixel: Vector) -> TestColor {
+  tab.color_at(css("#sea"), pixel.x, pixel.y)
 }
 
 test "the pool, the channel and the island are painted where the rules have them" {
   tab = open_tab("/")
   wait(50ms)
-  pool = color_of(tab, Vector { x: -54.0, y: 14.0 })
-  channel = color_of(tab, Vector { x: -88.0, y: 14.0 })
-  island = color_of(tab, Vector { x: -116.0, y: 43.0 })
+  start = Trip(reefs.all[0], 1)
+  pool = paint_at(tab, pixel_of(start, Vector { x: -54.0, y: 14.0 }))
+  channel = paint_at(tab, pixel_of(start, Vector { x: -88.0, y: 14.0 }))
+  island = paint_at(tab, pixel_of(start, Vector { x: -116.0, y: 43.0 }))
   expect pool.b > pool.g and pool.g < 120
   expect channel.b > channel.g > 130
   expect island.g > island.b + 20
@@ -30,9 +32,9 @@ test "the pool, the channel and the island are painted where the rules have them
 test "the canoe is painted on the water, and the kite above it" {
   tab = open_tab("/")
   wait(50ms)
-  start = Trip(reefs.all[0], 1).fix()
-  hull = color_of(tab, start.canoe + Vector { x: 0.3, y: -2.2 })
-  kite = color_of(tab, start.kite + Vector { x: 0.6 })
+  start = Trip(reefs.all[0], 1)
+  hull = paint_at(tab, pixel_of(start, start.fix().canoe + Vector { x: 0.3, y: -2.2 }))
+  kite = paint_at(tab, pixel_of(start, start.fix().kite + Vector { x: 0.6 }))
   expect hull.r > hull.g > hull.b and hull.g < 100
   expect kite.r > 200 and kite.b < 100
 }
@@ -40,12 +42,13 @@ test "the canoe is painted on the water, and the kite above it" {
 test "each fish of the first pool is painted where it swims" {
   tab = open_tab("/")
   wait(50ms)
-  var outing = Trip(reefs.all[0], 1)
+  start = Trip(reefs.all[0], 1)
+  var outing = copy start
   outing.advance(trip.Input {})
   for one in outing.shoal.fish[..2] {
     // A fish's position is the tip of its beak, which is thinner than a pixel.
     back = one.body.position - one.body.velocity.direction() * 2.2
-    expect color_of(tab, back).g > 130
+    expect paint_at(tab, pixel_of(start, back)).g > 130
   }
 }
 
@@ -63,14 +66,6 @@ fn first_cast() -> (BrowserTab, Trip) {
   var outing = Trip(reefs.all[0], 1)
   while outing.time < 10s { outing.advance(pilot.steer(outing)) }
   (tab, outing)
-}
-
-fn pixel_of(outing: Trip, place: Vector) -> Vector {
-  Camera(outing, 1280.0, 800.0).project(place) + Vector { x: 200.0 }
-}
-
-fn paint_at(tab: BrowserTab, pixel: Vector) -> TestColor {
-  tab.color_at(css("#sea"), pixel.x, pixel.y)
 }
 
 fn is_white(color: TestColor) -> Bool { color.r > 220 and color.g > 220 and color.b > 220 }
@@ -153,9 +148,7 @@ fn is_haunted(tab: BrowserTab, pixel: Vector) -> Bool {
 
 test "a ghost's canoe, kite and lure are painted where its trip had them, in the player's own view" {
   set_time_limit(5m)
-  tab = helpers.open_tiny_game()
-  helpers.store_best(tab, helpers.trip_a(until: 30s))
-  tab.click("Race your best")
+  tab = helpers.race(helpers.trip_a(until: 30s))
   wait(3.6s)
   tab.resize(1280, 800, pixel_ratio: 2.0)
   wait(400ms)

@@ -32,9 +32,7 @@ test "a skipping lure is heard, but not on the first screen, and not while it's 
 
 test "a ghost's skips, strike and landing aren't heard" with test_tabs, Speaker = Listener {} {
   set_time_limit(5m)
-  tab = helpers.open_tiny_game()
-  helpers.store_best(tab, helpers.trip_a(until: 30s))
-  tab.click("Race your best")
+  tab = helpers.race(helpers.trip_a(until: 30s))
 
   // The player's own lure may splash as it settles.
   wait(5s)
