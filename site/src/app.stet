@@ -4,6 +4,7 @@ import ./controls
 import ./deck { Deck }
 import ./game
 import ./homecoming { Homecoming }
+import ./keys
 import ./rules/lure
 import ./rules/species { Species }
 import ./script { Script, Unscripted }
@@ -19,7 +20,7 @@ view Page() {
   <main
     class="light"
     class.zoomed={zoom.is_zoomed}
-    on.keydown={press_key(event)}
+    on.keydown={route_key(event)}
     on.keyup={controls.release_key(event)}
   >
     <zoom.Limit can_zoom={game.phase != :fishing}/>
@@ -33,34 +34,25 @@ view Page() {
   </main>
 }
 
-fn press_key(event: KeyEvent) {
+fn route_key(event: KeyEvent) {
   if game.phase != :fishing { return }
-  if is_pause_key(event) {
-    // Otherwise this same Escape would close the dialog that it opens.
-    event.prevent_default()
-    game.pause()
-  } else if is_pilot_key(event) {
-    controls.toggle_pilot()
-  } else {
-    controls.press_key(event)
+  match keys.meaning(event) {
+    some(:pause) => {
+      // Otherwise this same Escape would close the dialog that it opens.
+      event.prevent_default()
+      game.pause()
+    }
+    some(:toggle_pilot) => controls.toggle_pilot()
+    else => controls.steer_by_key(event)
   }
-}
-
-// A key that's held counts only once.
-fn is_pause_key(event: KeyEvent) -> Bool {
-  event.key.lower_ascii() is "escape" | "p" and not (event.repeat or event.ctrl or event.meta)
-}
-
-fn is_pilot_key(event: KeyEvent) -> Bool {
-  event.key.lower_ascii() == "h" and not (event.repeat or event.ctrl or event.meta or event.alt)
 }
 
 // The dialog hears Escape by itself, so the one that opened it would close it as soon as it
 // repeated.
-fn press_key_in_pause(event: KeyEvent) {
+fn resume_by_key(event: KeyEvent) {
   if event.key == "Escape" {
     if event.repeat { event.prevent_default() }
-  } else if is_pause_key(event) {
+  } else if keys.meaning(event) == :pause {
     game.resume()
   }
 }
@@ -70,7 +62,7 @@ view Paused() {
     aria-label="Paused"
     class="paper"
     on.close={game.resume()}
-    on.keydown={press_key_in_pause(event)}
+    on.keydown={resume_by_key(event)}
   >
     <h2>"Paused"</h2>
     <Instructions/>

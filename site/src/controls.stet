@@ -24,8 +24,9 @@ fn toward_touch(outing: Trip) -> Vector {
   (camera.in_window(outing).water_at(pixel) - outing.canoe.body.position) / full_effort_distance
 }
 
-pub fn press_key(event: KeyEvent) {
-  if @held.press_key(event) { event.prevent_default() }
+// A key that paddles or works the reel is kept from the browser, which might scroll.
+pub fn steer_by_key(event: KeyEvent) {
+  if @held.try_key(event) { event.prevent_default() }
 }
 
 pub fn release_key(event: KeyEvent) { @held.release(holds.holder_of(event)) }

@@ -1,21 +1,11 @@
 // What each key and each pointer is holding down, unless the pilot has the controls. Any number of
 // them can be down at once.
+import ./keys { Way }
 import ./rules/rig { Reel }
 import ./rules/vector { Vector }
 
 pub type Holder = key(code: Text) | pointer(id: Int)
-pub type Way = north | south | west | east
 pub type Grip = paddle(Way) | reel(Reel) | water(pixel: Vector)
-
-table grip_for(key: Str) -> Grip? {
-  "arrowup" or "w"    => :paddle(:north)
-  "arrowdown" or "s"  => :paddle(:south)
-  "arrowleft" or "a"  => :paddle(:west)
-  "arrowright" or "d" => :paddle(:east)
-  "z" or "q"          => :reel(:haul_in)
-  "x" or "e"          => :reel(:let_out)
-  else                => none
-}
 
 pub type Holds {
   // The newest hold is last.
@@ -84,16 +74,21 @@ pub proof fn is_known_by_its_place(down: KeyEvent, up: KeyEvent) {
   claim if up.code == down.code { holder_of(up) == holder_of(down) }
 }
 
-// Returns whether the key is one of the game's.
-pub fn Holds.press_key(edit self, event: KeyEvent) -> Bool {
-  // It takes over exactly when it's one of the game's, and has just gone down.
+// Returns whether the key is one that paddles or works the reel.
+pub fn Holds.try_key(edit self, event: KeyEvent) -> Bool {
+  // It takes over exactly when it's one of those, and has just gone down.
   claim if old @is_piloted { @is_piloted == (event.repeat or not result) }
 
   // A Mac doesn't report a key that's let go while Command is down.
   if event.meta { @grips.retain((holder, _) => holder is not :key(_)) }
 
-  if event.ctrl or event.meta or event.alt { return false }
-  @hold_by_key(event, grip_for(event.key.lower_ascii()) else return false)
+  grip: Grip = match keys.meaning(event) {
+    some(:paddle(way)) => :paddle(way)
+    some(:reel(button)) => :reel(button)
+    else => return false
+  }
+
+  @hold_by_key(event, grip)
   true
 }
 

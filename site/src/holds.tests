@@ -1,6 +1,6 @@
 test "a key that's let go with Option down stops hauling, though a Mac has renamed it" {
   var held = Holds()
-  expect held.press_key(KeyEvent { key: "z", code: "KeyZ" }) and held.reel() == :haul_in
+  expect held.try_key(KeyEvent { key: "z", code: "KeyZ" }) and held.reel() == :haul_in
   held.release(holder_of(KeyEvent { key: "Ω", code: "KeyZ", alt: true }))
   expect held.reel() == :hold
 }
@@ -9,7 +9,7 @@ test "two keys for one control hold it until both are let go" {
   var held = Holds()
   (letter, arrow) =
     (KeyEvent { key: "W", code: "KeyW" }, KeyEvent { key: "ArrowUp", code: "ArrowUp" })
-  expect held.press_key(letter) and held.press_key(arrow)
+  expect held.try_key(letter) and held.try_key(arrow)
   held.release(holder_of(letter))
   expect held.way() == Vector { y: -1.0 }
   held.release(holder_of(arrow))
@@ -32,26 +32,26 @@ const haul_key_repeating = KeyEvent { ..haul_key, repeat: true }
 
 test "what's let go for the pilot stays let go, even once he has stopped, until it's pressed anew" {
   var held = Holds()
-  expect held.press_key(haul_key)
+  expect held.try_key(haul_key)
   held.press(:pointer(1), :water(Vector { x: 1.0 }))
   for _ in 0..2 {
     held.call_pilot()
-    expect held.press_key(haul_key_repeating)
+    expect held.try_key(haul_key_repeating)
     held.drag(1, Vector { x: 2.0 })
     expect held.is_piloted and held.reel() == :hold and held.pixel() is none
 
     held.take_over()
-    expect held.press_key(haul_key_repeating)
+    expect held.try_key(haul_key_repeating)
     held.drag(1, Vector { x: 3.0 })
     expect held.reel() == :hold and held.pixel() is none
   }
 
   held.call_pilot()
-  expect held.press_key(haul_key) and not held.is_piloted and held.reel() == :haul_in
+  expect held.try_key(haul_key) and not held.is_piloted and held.reel() == :haul_in
 
   // As ever, a key that's held through a pause takes hold again when it repeats.
   held.release_all()
-  expect held.press_key(haul_key_repeating) and held.reel() == :haul_in
+  expect held.try_key(haul_key_repeating) and held.reel() == :haul_in
 }
 
 test "a key that neither paddles nor works the reel leaves the pilot in charge" {
@@ -62,5 +62,5 @@ test "a key that neither paddles nor works the reel leaves the pilot in charge" 
     KeyEvent { ..haul_key, ctrl: true },
     KeyEvent { ..haul_key, meta: true },
   )
-  expect not held.press_key(other) and held.is_piloted
+  expect not held.try_key(other) and held.is_piloted
 }
