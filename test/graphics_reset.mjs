@@ -74,16 +74,35 @@ async function inPause(tab) {
   await assertPainted(tab, "after the pause");
 }
 
+// Where the small map has the canoe, in meters to the south, as the clock next moves on a second.
+async function canoeAtNextSecond(tab) {
+  return tab.run(async () => {
+    const clock = () => document.querySelector("#daylight").textContent;
+    for (const was = clock(); clock() === was; ) await new Promise(requestAnimationFrame);
+    return document.querySelector("#you").cy.baseVal.value;
+  });
+}
+
+async function southwardSpeed(tab) {
+  const before = await canoeAtNextSecond(tab);
+  return (await canoeAtNextSecond(tab)) - before;
+}
+
 async function inTrip(tab) {
   await tab.click("Push off");
+  const start = await canoeAtNextSecond(tab);
   await tab.touch("Start", { x: 200, y: 150 });
   await resetGraphics(tab);
   await assertPainted(tab, "in a trip");
 
-  // The corner's buttons are roomy for as long as a finger holds something.
-  assert.ok(await tab.find(".roomy"), "the finger still paddles");
+  // Only a finger that's still paddling can turn the canoe round. It goes well up the channel first,
+  // so that it's the lifting that stops it, and not the bank, which is 13 m south of the start.
+  await tab.until("the canoe go north", async () => (await canoeAtNextSecond(tab)) < start - 15);
+  await tab.touch("Move", { x: 200, y: 380 });
+  await tab.until("the finger still paddle", async () => (await southwardSpeed(tab)) > 2);
   await tab.touch("End");
-  await tab.until("the finger let go", async () => !(await tab.find(".roomy")));
+  await tab.until("the finger let go", async () => (await southwardSpeed(tab)) < 1);
+  assert.ok((await canoeAtNextSecond(tab)) < start + 10, "the canoe stopped in open water");
 }
 
 // In a narrower window, the view leaves the kite off the top to make room for the card.

@@ -12,7 +12,7 @@ var held = Holds()
 
 pub live reel = @held.reel()
 pub live is_piloted = @held.is_piloted
-pub live is_pointer_down = @held.has_pointer()
+pub live is_held_by_pointer = @held.is_held_by_pointer()
 
 pub fn input_for(outing: Trip) -> Input {
   by_keys = @held.way()

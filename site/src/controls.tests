@@ -1,15 +1,9 @@
 import test_tabs { BrowserTab, css, wait }
-import ./words
-import ./helpers { center_of, number_in, push_off, text_of }
+import ./helpers {
+  Spot, course, number_in, paid_out, push_off, tap_with_second_finger, text_of, touch_at,
+}
 
 with test_tabs
-
-// How many meters of line go out in the next two seconds.
-fn paid_out(tab: BrowserTab) -> F64 {
-  before = number_in(tab, "#line-out")
-  wait(2s)
-  number_in(tab, "#line-out") - before
-}
 
 test "X lets line out and Z hauls it in, for as long as each is held" {
   tab = push_off()
@@ -130,15 +124,6 @@ test "losing the focus changes nothing on the first screen, or on the last" {
   expect text_of(tab, "h1") == "Home early" and not tab.is_visible("Keep fishing")
 }
 
-// Which way the canoe is going after three seconds.
-fn course(tab: BrowserTab) -> Text {
-  wait(2.4s)
-  before = center_of(tab, "#you")
-  wait(600ms)
-  way = center_of(tab, "#you") - before
-  if way.length() < 0.8 { "adrift" } else { words.compass(way) }
-}
-
 test "the keys paddle the way that they point" {
   set_time_limit(5m)
   (key, way) = each(("up", "north"), ("a", "west"), ("right", "east"), ("s", "south"))
@@ -166,26 +151,6 @@ test "a finger goes on paddling after another has brushed the water" {
   tab.finger_down(css("#sea"), 110.0, 530.0, finger: 2)
   tab.finger_up(finger: 2)
   expect course(tab) == "north"
-}
-
-// Something for a finger to hold, and the button that's lit or the course that's kept while it
-// does.
-table Spot | effect: Str {
-  haul_in  | "Haul in Z"
-  let_out  | "Let out X"
-  north    | "north"
-  south    | "south"
-}
-
-fn touch_at(tab: BrowserTab, spot: Spot, finger: Int) {
-  (target, x, y): (Text, F64, F64) = match spot {
-    :haul_in => ("Haul in", 10.0, 10.0)
-    :let_out => ("Let out", 10.0, 10.0)
-    :north => (css("#sea"), 110.0, 150.0)
-    :south => (css("#sea"), 110.0, 530.0)
-  }
-
-  tab.finger_down(target, x + F64(finger), y, finger: finger)
 }
 
 test "whichever of two fingers lifts, the other still does its work" {
@@ -234,25 +199,6 @@ test "the canoe follows a finger that slides across the water" {
   expect course(tab) == "south"
 }
 
-fn tap_with_second_finger(tab: BrowserTab, label: Str) {
-  tab.finger_down(label, 20.0, 20.0, finger: 2)
-  tab.finger_up(finger: 2)
-}
-
-test "Pause takes a tap while another finger is on the water" {
-  tab = helpers.open_game(has_touch: true)
-  tab.tap("Push off")
-  touch_at(tab, :north, 1)
-  wait(1.2s)
-  tap_with_second_finger(tab, "Pause")
-  tab.finger_up()
-  wait(3s)
-  expect tab.is_visible("Keep fishing") and text_of(tab, "#daylight") == "5:59 to sunset"
-  tab.tap("Head home")
-  tab.tap("Fish again")
-  expect text_of(tab, "#daylight") == "6:00 to sunset"
-}
-
 test "Mute takes a tap while another finger lets out line, and the line goes on running out" {
   tab = helpers.open_game(has_touch: true)
   tab.tap("Push off")
@@ -265,50 +211,6 @@ test "Mute takes a tap while another finger lets out line, and the line goes on 
   tab.finger_up()
   tab.tap("Unmute")
   expect tab.is_visible("Mute")
-}
-
-test "every button of a trip takes a tap exactly once, whatever another finger holds" {
-  set_time_limit(5m)
-  other: Spot? = each(none, :haul_in, :let_out, :north)
-  tab = push_off()
-
-  // A button that's added to the trip needs a turn below.
-  expect tab.count(css("main button:not(.reel *)")) == 3
-  if other is some(spot) { touch_at(tab, spot, 1) }
-  for (label, next) in [("Mute", "Unmute"), ("Unmute", "Mute")] {
-    tap_with_second_finger(tab, label)
-    expect tab.is_visible(next)
-    if other is some(spot) {
-      expect (if spot == :north { course(tab) } else { text_of(tab, ".held") }) == spot.effect
-    }
-  }
-
-  for (label, next) in [
-    ("Show me", "Take over"), ("Take over", "Show me"), ("Pause", "Head home"),
-  ] {
-    tap_with_second_finger(tab, label)
-    wait(400ms)
-    expect tab.is_visible(next)
-  }
-
-  if other is not none { tab.finger_up() }
-  expect tab.is_visible("Keep fishing")
-}
-
-test "Pause and Mute ignore a finger that slides off them, or on to them" {
-  tab = push_off()
-  for label in ["Mute", "Pause"] {
-    tab.finger_down(label, 20.0, 20.0)
-    tab.finger_move(label, 20.0, 120.0)
-    tab.finger_up()
-    for spot in [Spot.north, Spot.let_out] {
-      touch_at(tab, spot, 1)
-      tab.finger_move(label, 20.0, 20.0)
-      tab.finger_up()
-    }
-
-    expect tab.is_visible("Mute") and not tab.is_visible("Keep fishing")
-  }
 }
 
 test "the keys outrank a finger on the water, unless they cancel out" {

@@ -1,13 +1,8 @@
 .glass { border-radius: 0.9rem; background: rgb(8 36 54 / 0.84); color: #fffbea }
 
 .bow, .corner, .helm { position: absolute; touch-action: var(--gestures); -webkit-user-select: none; user-select: none }
-.corner { top: 0.75rem; right: 0.75rem; display: flex; gap: 0.4rem }
-.corner button { position: relative; display: grid; place-content: center; width: 2.75rem; height: 2.75rem }
-
-/* A browser steers a near miss to a button only if it's the first finger down. This does so for the next. */
-.corner.roomy button::before { content: ""; position: absolute; inset: -12px }
-.corner.roomy button:first-child::before { right: -0.2rem }
-.corner.roomy button:last-child::before { left: -0.2rem }
+.corner { top: 0.75rem; right: 0.75rem }
+.corner button { display: grid; place-content: center; width: 2.75rem; height: 2.75rem }
 
 .helm {
   inset: auto 0.75rem 0.75rem;

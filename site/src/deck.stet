@@ -9,9 +9,7 @@ import ./minimap { Minimap }
 import ./rules/ghost
 import ./rules/rig { Reel }
 import ./rules/trip
-
-// A finger that lifts more than this many pixels outside a button has slid off it.
-const reach = 16.0
+import ./tap_button { TapButton, TapPair }
 
 pub view Deck() {
   live hint = advice.for_trip(game.trip)
@@ -21,12 +19,18 @@ pub view Deck() {
     <PilotButton/>
   </div>
   <Minimap/>
-  <div class="corner" class.roomy={controls.is_pointer_down}>
-    <TapButton aria-label={if sound.is_on { "Mute" } else { "Unmute" }} on.press={sound.toggle()}>
+  <TapPair class="corner">
+    <TapButton
+      class="glass"
+      aria-label={if sound.is_on { "Mute" } else { "Unmute" }}
+      on.press={sound.toggle()}
+    >
       <Icon name={if sound.is_on { icons.volume_2 } else { icons.volume_x }}/>
     </TapButton>
-    <TapButton aria-label="Pause" on.press={game.pause()}><Icon name={icons.pause}/></TapButton>
-  </div>
+    <TapButton class="glass" aria-label="Pause" on.press={game.pause()}>
+      <Icon name={icons.pause}/>
+    </TapButton>
+  </TapPair>
   <div class="helm">
     <p class="advice glass tone-{@hint.tone.name}" role="status">{@hint.text}</p>
     <div class="reel glass">
@@ -67,6 +71,7 @@ view PilotButton() {
 
   <div class="pilot">
     <TapButton
+      class="glass"
       aria-label={@label}
       on.press={controls.toggle_pilot()}
       on.keydown={if event.repeat and event.key == "Enter" { event.prevent_default() }}
@@ -80,29 +85,6 @@ view PilotButton() {
       }
     </div>
   </div>
-}
-
-// A browser makes no click of a tap while another finger is down, as one is to paddle. So a finger
-// is heard as it lifts, and then any click that it would make is prevented.
-view TapButton(on.press, children: view(), ...button) {
-  var was_tapped = false
-
-  <button
-    ...
-    class="plain glass"
-    on.click={on.press()}
-    on.pointerup={
-      @was_tapped = event.touch and is_within_reach(event)
-      if @was_tapped { on.press() }
-    }
-    on.touchend={if @was_tapped { event.prevent_default() }}
-  >
-    children()
-  </button>
-}
-
-fn is_within_reach(event: PointerEvent) -> Bool {
-  -reach <= event.x <= event.width + reach and -reach <= event.y <= event.height + reach
 }
 
 view Gauge() {

@@ -8,6 +8,7 @@ import ./rules/tick
 import ./rules/trip { Input, Trip }
 import ./rules/vector { Vector }
 import ./script { Script }
+import ./words
 
 // This lets a helper set the moves. A test that calls one needs a `Scripted` of its own.
 with Script = Scripted {}
@@ -83,6 +84,47 @@ pub fn middle_of(tab: BrowserTab, target: Str) -> Vector {
 // Puts a finger on whatever is at a pixel of the window.
 pub fn touch(tab: BrowserTab, pixel: Vector, finger: Int = 1) {
   tab.finger_down(css("body > main"), pixel.x, pixel.y, finger: finger)
+}
+
+// How many meters of line go out in the next two seconds.
+pub fn paid_out(tab: BrowserTab) -> F64 {
+  before = number_in(tab, "#line-out")
+  wait(2s)
+  number_in(tab, "#line-out") - before
+}
+
+// Which way the canoe is going after three seconds.
+pub fn course(tab: BrowserTab) -> Text {
+  wait(2.4s)
+  before = center_of(tab, "#you")
+  wait(600ms)
+  way = center_of(tab, "#you") - before
+  if way.length() < 0.8 { "adrift" } else { words.compass(way) }
+}
+
+// Something for a finger to hold, and the button that's lit or the course that's kept while it
+// does.
+pub table Spot | effect: Str {
+  haul_in      | "Haul in Z"
+  let_out      | "Let out X"
+  north        | "north"
+  south        | "south"
+}
+
+pub fn touch_at(tab: BrowserTab, spot: Spot, finger: Int) {
+  (target, x, y): (Text, F64, F64) = match spot {
+    :haul_in => ("Haul in", 10.0, 10.0)
+    :let_out => ("Let out", 10.0, 10.0)
+    :north => (css("#sea"), 110.0, 150.0)
+    :south => (css("#sea"), 110.0, 530.0)
+  }
+
+  tab.finger_down(target, x + F64(finger), y, finger: finger)
+}
+
+pub fn tap_with_second_finger(tab: BrowserTab, label: Str) {
+  tab.finger_down(label, 20.0, 20.0, finger: 2)
+  tab.finger_up(finger: 2)
 }
 
 // Paddles from the start of Squall Passage straight at its first pool.

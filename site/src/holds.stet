@@ -125,7 +125,8 @@ pub fn Holds.pixel(self) -> Vector? {
   @grips.values().filter_map(grip => if grip is :water(pixel) { pixel } else { none }).last()
 }
 
-pub fn Holds.has_pointer(self) -> Bool { @grips.any((holder, _) => holder is :pointer(_)) }
+// Whether a finger or the mouse is holding the water or one of the reel's buttons.
+pub fn Holds.is_held_by_pointer(self) -> Bool { @grips.any((holder, _) => holder is :pointer(_)) }
 
 fn Holds.has(self, wanted: Grip) -> Bool { @grips.any((_, grip) => grip == wanted) }
 
