@@ -28,22 +28,6 @@ h1, h2, h3, p { margin: 0 }
   box-shadow: 0 1rem 3rem rgb(4 30 48 / 0.45);
 }
 
-dialog h2 { font: 700 2rem var(--font-heading) }
-dialog .instructions { margin: 1rem 0 }
-
-.field-guide {
-  display: grid;
-  gap: 0.3rem;
-  margin-bottom: 1.2rem;
-  padding-top: 1rem;
-  border-top: 1px solid var(--rule);
-  font-size: 0.86rem;
-}
-
-.instructions { display: grid; gap: 0.45rem; margin: 0; padding-left: 1.3rem; font-size: 0.86rem; line-height: 1.4 }
-.instructions li { margin: 0 }
-.instructions ::marker { color: var(--rust); font: italic 700 1.05rem var(--font-heading) }
-
 @media (hover: none) {
   .for-keys { display: none }
 }

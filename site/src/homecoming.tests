@@ -131,7 +131,7 @@ test "a trip that's given up at once has an empty catch, and fits a phone" {
   head_home(tab)
   expect text_of(tab, "#total") == "0.0 kg 0 of 9 fish"
   expect text_of(tab, "#distances li") == "Canoe 0 m Kite 0 m Lure 0 m"
-  expect not tab.overflows_horizontally(css(".homecoming"))
+  expect not tab.overflows_horizontally(css(".backdrop"))
   tab.click("Choose a reef")
   expect tab.is_visible("Push off")
 }

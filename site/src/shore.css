@@ -60,5 +60,4 @@ h1 em { display: block; color: var(--rust); font-weight: 400 }
 @media (max-height: 540px) {
   .lede, .about-reef, .reefs :global(svg) { display: none }
   .shore { --edge: 0.6rem; gap: 0.5rem; max-height: calc(100% - 1rem) }
-  .instructions { gap: 0.2rem; line-height: 1.25 }
 }
