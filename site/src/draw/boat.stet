@@ -7,6 +7,18 @@ import ./brush { Pen, fill, foam, leaf, point, spot, stroke, trace_path }
 // How far the hull's paint reaches from the canoe's place, in meters.
 pub const reach = 4.6
 
+// The canoe's shape, which its ghost shares. It's in meters from its place, with the bow toward x.
+// Two booms join the outrigger to the hull, at these distances along it.
+pub const hull_width = 1.6
+pub const outrigger_y = -2.2
+pub const booms = [-1.2, 1.1]
+
+pub fn trace_hull(pen: Pen) { leaf(pen, point(-4.1, 0.0), point(4.1, 0.0), hull_width) }
+
+pub fn trace_outrigger(pen: Pen) {
+  leaf(pen, point(-2.4, outrigger_y), point(2.6, outrigger_y), 0.55)
+}
+
 pub fn paint_disturbance(pen: Pen, boat: Canoe, seconds: F64) {
   middle = boat.body.position
   spot(pen, middle, boat.noise, "rgb(255 236 220 / 0.12)")
@@ -44,14 +56,14 @@ fn paint_bow_wave(pen: Pen, speed: F64) {
 fn paint_hull(pen: Pen) {
   leaf(pen, point(-4.6, 0.0), point(4.4, 0.0), 2.3)
   fill(pen, "rgb(4 50 76 / 0.28)")
-  leaf(pen, point(-2.4, -2.2), point(2.6, -2.2), 0.55)
+  trace_outrigger(pen)
   fill(pen, "#74452a")
-  for along in [-1.2, 1.1] {
-    trace_path(pen, [point(along, 0.5), point(along, -2.35)])
+  for along in booms {
+    trace_path(pen, [point(along, 0.5), point(along, outrigger_y - 0.15)])
     stroke(pen, "#e0bd84", 0.2)
   }
 
-  leaf(pen, point(-4.1, 0.0), point(4.1, 0.0), 1.6)
+  trace_hull(pen)
   fill(pen, "#b9552d")
   stroke(pen, "#4a2617", 0.1)
   leaf(pen, point(-3.2, 0.0), point(3.2, 0.0), 1.05)

@@ -56,6 +56,21 @@ pub fn stroke(pen: Pen, color: Str, width: F64) {
   pen.stroke()
 }
 
+// Readies the pen for `write`. The size and the edge's width are in pixels.
+pub fn set_lettering(pen: Pen, size: Int, color: Str, edge_color: Str, edge_width: F64) {
+  pen.font = "italic {size}px Georgia, serif"
+  pen.text_align = :center
+  pen.fill_style = color
+  pen.stroke_style = edge_color
+  pen.line_width = edge_width
+}
+
+// Writes a name with an edge, so that it can be read on any water.
+pub fn write(pen: Pen, name: Str, pixel: Vector) {
+  pen.stroke_text(name, pixel.x, pixel.y)
+  pen.fill_text(name, pixel.x, pixel.y)
+}
+
 pub fn point(x: F64, y: F64) -> Vector { Vector { x, y } }
 
 pub fn foam(opacity: F64) -> Text { "rgb(255 255 255 / {opacity.to_fixed(2)})" }

@@ -32,16 +32,11 @@ pub fn paint_pools(pen: Pen, outing: Trip) {
 }
 
 pub fn paint_pool_names(pen: Pen, lens: Camera, outing: Trip) {
-  pen.font = "italic 16px Georgia, serif"
-  pen.text_align = :center
-  pen.fill_style = "#fffbea"
-  pen.stroke_style = "rgb(6 48 70 / 0.7)"
-  pen.line_width = 4
+  brush.set_lettering(pen, 16, "#fffbea", "rgb(6 48 70 / 0.7)", 4.0)
   for pool in outing.reef.pools {
     if outing.shoal.left_in(pool.water) == 0 { continue }
     below = lens.project(pool.water.center + point(0.0, pool.water.radius))
-    pen.stroke_text(pool.name, below.x, below.y + 22.0)
-    pen.fill_text(pool.name, below.x, below.y + 22.0)
+    brush.write(pen, pool.name, below + point(0.0, 22.0))
   }
 }
 

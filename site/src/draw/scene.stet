@@ -7,10 +7,10 @@ import ./baked { Baked }
 import ./boat
 import ./brush { Pen }
 import ./camera { Camera }
+import ./ghost
 import ./marks
 import ./needlefish
 import ./palms
-import ./phantom
 import ./seabed
 import ./surface
 import ./tackle
@@ -31,7 +31,7 @@ pub fn Scenery.refresh(edit self, pen: Pen) {
   @sunlight = pen.create_pattern(@tile.canvas(), "repeat")
 }
 
-pub fn paint(pen: Pen, lens: Camera, outing: Trip, ghost: Fix?, scenery: Scenery) {
+pub fn paint(pen: Pen, lens: Camera, outing: Trip, ghost_now: Fix?, scenery: Scenery) {
   pen.fill_style = seabed.ocean_color
   pen.fill_rect(0, 0, lens.width, lens.height)
   pen.line_cap = :round
@@ -39,7 +39,7 @@ pub fn paint(pen: Pen, lens: Camera, outing: Trip, ghost: Fix?, scenery: Scenery
 
   // The ghost goes under all that's the player's.
   brush.on_water(pen, lens, () => paint_sea(pen, lens, outing, scenery))
-  if ghost is some(now) { phantom.paint(pen, lens, now) }
+  if ghost_now is some(now) { ghost.paint(pen, lens, now) }
   brush.on_water(pen, lens, () => paint_afloat(pen, outing))
 
   palms.paint(pen, lens, outing)

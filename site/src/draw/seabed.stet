@@ -8,13 +8,17 @@ import ./baked { Baked }
 import ./brush { Pen, fill, point, spot, stroke }
 
 pub const ocean_color = "#0a3f68"
-const half_width = 175.0
-const half_height = 120.0
+
+// The painted area, in meters. The reef is at its middle.
+const width = 350
+const height = 240
+const half_width = F64(width) / 2.0
+const half_height = F64(height) / 2.0
 const pixels_per_meter = 10
 const coral_colors = ["#d9907c", "#c7ad62", "#9a84bd", "#4c9c78", "#7fae68", "#d6a3a8", "#3d8c80"]
 
 pub fn bake(waters: Reef) -> Baked {
-  pen = baked.new_pen(350 * pixels_per_meter, 240 * pixels_per_meter)
+  pen = baked.new_pen(width * pixels_per_meter, height * pixels_per_meter)
   pen.scale(pixels_per_meter, pixels_per_meter)
   pen.translate(half_width, half_height)
   pen.line_join = :round
@@ -32,7 +36,7 @@ pub fn bake(waters: Reef) -> Baked {
 }
 
 pub fn paint(pen: Pen, floor: Baked) {
-  pen.draw_image(floor.canvas(), -half_width, -half_height, half_width * 2.0, half_height * 2.0)
+  pen.draw_image(floor.canvas(), -half_width, -half_height, F64(width), F64(height))
 }
 
 fn anywhere(edit rng: Rng) -> Vector {

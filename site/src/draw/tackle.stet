@@ -49,10 +49,11 @@ pub fn paint(pen: Pen, lens: Camera, outing: Trip) {
   brush.upright(pen, lens, now.kite, () => paint_kite(pen, kite_tilt(outing), seconds))
 }
 
-fn kite_tilt(outing: Trip) -> F64 {
-  now = outing.fix()
-  (now.canoe - now.kite).direction().x * 0.55 + outing.rig.kite.velocity.y * 0.09
-}
+// The kite leans toward the canoe. That's all that a fix can tell of its tilt, and so it's all of a
+// ghost's.
+pub fn kite_lean(now: Fix) -> F64 { (now.canoe - now.kite).direction().x * 0.55 }
+
+fn kite_tilt(outing: Trip) -> F64 { kite_lean(outing.fix()) + outing.rig.kite.velocity.y * 0.09 }
 
 // Discs that cover the kite and its streamer as they're painted, in meters from its middle.
 pub fn kite_cover(outing: Trip) -> List<Disc> {
@@ -88,13 +89,16 @@ fn paint_lure(pen: Pen, now: Fix, seconds: F64) {
   spot(pen, Vector {}, 0.33, "white")
 }
 
+// The kite's outline, which its ghost shares.
+pub fn trace_kite(pen: Pen) { leaf(pen, point(0.0, -2.8), point(0.0, 2.5), 3.2) }
+
 // The kite is sewn from sago leaves, with a streamer at its foot.
 fn paint_kite(pen: Pen, tilt: F64, seconds: F64) {
   pen.rotate(tilt)
   trace_path(pen, streamer(tilt, seconds))
   stroke(pen, "#ff6b4a", 0.22)
 
-  leaf(pen, point(0.0, -2.8), point(0.0, 2.5), 3.2)
+  trace_kite(pen)
   fill(pen, "#ffd257")
   stroke(pen, "#8a5a1c", 0.1)
   for rib in -2..=2 {

@@ -13,6 +13,7 @@ const sideways_drag = 2.4
 const turning_speed = 2.6
 const mass = 100.0
 const half_beam = 2.0
+pub const hand_height = 1.0
 
 // These are radii of the ring of disturbed water.
 const resting_noise = 5.0
@@ -34,7 +35,7 @@ pub fn Canoe.new(reef: Reef) -> Canoe {
 }
 
 // Where the kite line is held.
-pub fn Canoe.hand(self) -> Body { Body { ..@body, position: @body.position + up(1.0) } }
+pub fn Canoe.hand(self) -> Body { Body { ..@body, position: @body.position + up(hand_height) } }
 
 pub fn Canoe.disturbs(self, water: Disc) -> Bool { water.gap_to(@body.position) <= @noise }
 

@@ -1,9 +1,12 @@
 // A race's ghost. It's all one pale color and its lines are dashed, as nothing of the player's is.
 import browser
+import ../rules/canoe
 import ../rules/trip { Fix }
 import ../rules/vector { Vector, up }
-import ./brush { Pen, fill, leaf, point, stroke, trace_path }
+import ./boat
+import ./brush { Pen, fill, point, stroke, trace_path }
 import ./camera { Camera }
+import ./tackle
 
 const mist = "rgb(226 214 255 / 0.5)"
 const edge = "#ece2ff"
@@ -17,7 +20,10 @@ pub fn paint(pen: Pen, lens: Camera, now: Fix) {
 
   pen.save()
   pen.set_line_dash([4.0, 7.0])
-  trace_path(pen, [now.canoe + up(1.0), now.kite, now.lure].map(place => lens.project(place)))
+  trace_path(
+    pen,
+    [now.canoe + up(canoe.hand_height), now.kite, now.lure].map(place => lens.project(place)),
+  )
   outline(pen, 1.0)
   pen.restore()
 
@@ -28,36 +34,30 @@ pub fn paint(pen: Pen, lens: Camera, now: Fix) {
   })
 
   brush.upright(pen, lens, now.kite, () => {
-    pen.rotate((now.canoe - now.kite).direction().x * 0.55)
-    leaf(pen, point(0.0, -2.8), point(0.0, 2.5), 3.2)
+    pen.rotate(tackle.kite_lean(now))
+    tackle.trace_kite(pen)
     paint_shape(pen, pixel)
   })
 
-  paint_name(pen, lens.project(now.canoe + point(0.0, 4.6)))
+  brush.set_lettering(pen, 14, edge, shade, 3.0)
+  brush.write(pen, "Ghost", lens.project(now.canoe + point(0.0, boat.reach)) + point(0.0, 13.0))
 }
 
 fn paint_canoe(pen: Pen, now: Fix, pixel: F64) {
   pen.translate(now.canoe.x, now.canoe.y)
   pen.rotate(now.heading)
-  for along in [-1.2, 1.1] {
-    trace_path(pen, [point(along, -0.75), point(along, -1.95)])
+
+  // The booms would show through the hull and the outrigger, so they only span the water between.
+  (inner, outer) = (0.05 - boat.hull_width / 2.0, boat.outrigger_y + 0.25)
+  for along in boat.booms {
+    trace_path(pen, [point(along, inner), point(along, outer)])
     outline(pen, pixel)
   }
 
-  leaf(pen, point(-2.4, -2.2), point(2.6, -2.2), 0.55)
+  boat.trace_outrigger(pen)
   paint_shape(pen, pixel)
-  leaf(pen, point(-4.1, 0.0), point(4.1, 0.0), 1.6)
+  boat.trace_hull(pen)
   paint_shape(pen, pixel)
-}
-
-fn paint_name(pen: Pen, above: Vector) {
-  pen.font = "italic 14px Georgia, serif"
-  pen.text_align = :center
-  pen.fill_style = edge
-  pen.stroke_style = shade
-  pen.line_width = 3
-  pen.stroke_text("Ghost", above.x, above.y + 13.0)
-  pen.fill_text("Ghost", above.x, above.y + 13.0)
 }
 
 fn paint_shape(pen: Pen, pixel: F64) {
