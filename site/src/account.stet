@@ -9,9 +9,9 @@ import ./words
 pub view Account(
   heading: Str,
   waters: Reef,
-  outing: Record,
+  record: Record,
   children: view(),
-  rival: Record? = none,
+  ghost_record: Record? = none,
 ) {
   <div class="backdrop">
     <section class="paper">
@@ -19,31 +19,31 @@ pub view Account(
         <hgroup>
           // The focus isn't put on a button, since the player may still be pressing keys.
           <h1 tabindex="-1" autofocus>{heading}</h1>
-          <p id="outline">"{waters.name}, {words.clock(outing.length())} on the water"</p>
+          <p id="outline">"{waters.name}, {words.clock(record.length())} on the water"</p>
         </hgroup>
-        <Catch outing={outing} stock={waters.pools.sum(pool => pool.fish.size)}/>
+        <Catch record={record} stock={waters.pools.sum(pool => pool.fish.size)}/>
         <p id="misses">
-          "{outing.scared.size.with_noun("pool", "pools")} scared, {outing.escapes} fish torn free"
+          "{record.scared.size.with_noun("pool", "pools")} scared, {record.escapes} fish torn free"
         </p>
         children()
       </div>
-      <Chart waters={waters} outing={outing} rival={rival}/>
+      <Chart waters={waters} record={record} ghost_record={ghost_record}/>
     </section>
   </div>
 }
 
-view Catch(outing: Record, stock: Int) {
+view Catch(record: Record, stock: Int) {
   <p id="total">
-    <strong>{words.kilograms(outing.grams())}</strong>
-    " {outing.prizes.size} of {stock} fish"
+    <strong>{words.kilograms(record.grams())}</strong>
+    " {record.prizes.size} of {stock} fish"
   </p>
-  if outing.prizes.is_empty() {
+  if record.prizes.is_empty() {
     <p>
       "No fish today. Rest about 35 m upwind of a pool, and let out line until the lure skips in it."
     </p>
   }
   <ol id="landed">
-    for i, one in outing.prizes key i {
+    for i, one in record.prizes key i {
       <li>
         <b>"{i + 1}"</b>
         <span>{one.species.title}</span>

@@ -1,4 +1,4 @@
-// What the player most needs to hear just now. This is the game's only tutorial.
+// What the player most needs to hear just now.
 import ./rules/fight { Fight }
 import ./rules/fish { Fish }
 import ./rules/lure

@@ -5,9 +5,9 @@ import ./race_button { RaceButton }
 import ./rules/record { Record }
 import ./words
 
-pub view BestTrip(outing: Record, on.close) {
-  <Account heading="Your best trip" waters={game.waters} outing={outing}>
-    <p id="best">"{words.kilograms(outing.grams())} in {words.clock(outing.score().time)}"</p>
+pub view BestTrip(record: Record, on.close) {
+  <Account heading="Your best trip" waters={game.waters} record={record}>
+    <p id="best">"{words.kilograms(record.grams())} in {words.clock(record.score().time)}"</p>
     <div class="row">
       <RaceButton/>
       <button on.click={on.close()}>"Choose a reef"</button>

@@ -177,7 +177,7 @@ test "a quicker trip that this tab never heard of isn't replaced" {
   expect stored_best(tab).record == trip_a(until: 26.55s)
 }
 
-test "a best outlasts damage to the saved weights, and a weight that the old game beat has no trip" {
+test "a best outlasts damage to the saved weights, and a heavier weight that's saved alone has no trip" {
   tab = open_tiny_game()
   store_best(tab, trip_a(until: 52.72s))
   (saved, wanted) = each(

@@ -17,6 +17,9 @@ pub live is_unsaved = @saved.has_failed
 
 // These aren't slots, which would go on showing a trip that couldn't be saved.
 var trips = read_all()
+
+// Nothing reads this, but the watch lasts only as long as a live value holds it. Without it, this
+// tab wouldn't hear of a trip that another has saved.
 live _other_tabs = storage.watch(trip_prefix, on.outside_change: @trips = read_all())
 
 pub fn at(reef_name: Str) -> Frozen<Best> {
@@ -27,22 +30,22 @@ pub fn at(reef_name: Str) -> Frozen<Best> {
 pub fn weight_at(reef_name: Str) -> Int { @saved.value.grams_by_reef.get(reef_name) else 0 }
 
 // Whether either the weight or the trip that's saved falls short of this one.
-pub fn is_behind(outing: Record) -> Bool {
-  weight_at(outing.reef_name) < outing.grams() or at(outing.reef_name).is_beaten_by(outing.score())
+pub fn is_behind(record: Record) -> Bool {
+  weight_at(record.reef_name) < record.grams() or at(record.reef_name).is_beaten_by(record.score())
 }
 
 // Whether a trip holds its reef's best, and if so how much of the trip could be saved.
 pub type Standing = not_best | kept | kept_to_last_landing | not_kept
 
 // Keeps a trip if it's the best yet. `best_already_set` is the best that it set earlier, if it did.
-pub fn offer(outing: Record, best_already_set: Score?) -> Standing {
+pub fn offer(record: Record, best_already_set: Score?) -> Standing {
   // Another tab may have saved something that this one hasn't heard of.
-  name = outing.reef_name
+  name = record.reef_name
   earlier = read_trip(name)
   @trips[name] = earlier
-  earlier_weight = save_weight(name, max(outing.grams(), earlier.grams))
+  earlier_weight = save_weight(name, max(record.grams(), earlier.grams))
   var kept = best.raised_to(earlier, earlier_weight).into_owned()
-  if not kept.offer(outing, best_already_set) { return :not_best }
+  if not kept.offer(record, best_already_set) { return :not_best }
 
   is_saved = save_trip(name, kept)
 
@@ -51,7 +54,7 @@ pub fn offer(outing: Record, best_already_set: Score?) -> Standing {
   if @is_unsaved { _ = save_weight(name, kept.grams) }
 
   if is_saved { return :kept }
-  if earlier.record?.score() == outing.score() { :kept_to_last_landing } else { :not_kept }
+  if earlier.record?.score() == record.score() { :kept_to_last_landing } else { :not_kept }
 }
 
 fn read_all() -> Map<Text, Frozen<Best>> {

@@ -12,12 +12,12 @@ import ./rules/trip { Fix }
 import ./rules/vector { Vector }
 import ./words
 
-pub view Chart(waters: Reef, outing: Record, rival: Record?) {
-  var moment: Int = outing.track.size - 1
+pub view Chart(waters: Reef, record: Record, ghost_record: Record?) {
+  var moment: Int = record.track.size - 1
   var zoom = Zoom()
   var pixels = F64.infinity()  // The lettering has its usual size until the chart is measured.
-  live now = outing.track[@moment]
-  live edges = logbook.bounds_for(outing.track + (rival?.track else []))
+  live now = record.track[@moment]
+  live edges = logbook.bounds_for(record.track + (ghost_record?.track else []))
   live size = lettering.size_for(@edges, @pixels * @zoom.scale)
 
   <figure on.mount={await page.watch_rect("figure", box => @pixels = box?.width else @pixels)}>
@@ -28,12 +28,12 @@ pub view Chart(waters: Reef, outing: Record, rival: Record?) {
         bounds={@edges}
       >
         <WindRose angle={waters.wind.angle} size={@size}/>
-        if rival is some(earlier) {
-          <g id="ghost-paths"><Paths track={earlier.track}/></g>
+        if ghost_record is some(raced) {
+          <g id="ghost-paths"><Paths track={raced.track}/></g>
         }
-        <g id="paths"><Paths track={outing.track}/></g>
-        <Labels labels={lettering.labels(waters.pools, outing, @edges, @size)} size={@size}/>
-        if rival is some(earlier) and ghost.at(earlier, @now.time) is some(then) {
+        <g id="paths"><Paths track={record.track}/></g>
+        <Labels labels={lettering.labels(waters.pools, record, @edges, @size)} size={@size}/>
+        if ghost_record is some(raced) and ghost.at(raced, @now.time) is some(then) {
           <g id="ghost-now"><Dots fix={then}/></g>
         }
         <g id="now"><Dots fix={@now}/></g>
@@ -43,11 +43,11 @@ pub view Chart(waters: Reef, outing: Record, rival: Record?) {
       for traveler in Traveler.all {
         <li>
           <i class="of-{traveler.name}"></i>
-          "{traveler.title} {traveler.meters(outing.track).with_commas()} m"
+          "{traveler.title} {traveler.meters(record.track).with_commas()} m"
         </li>
       }
     </ul>
-    if rival is not none {
+    if ghost_record is not none {
       <p id="ghost-key">"The faint, dashed paths are the ghost's."</p>
     }
     <label>
@@ -56,11 +56,11 @@ pub view Chart(waters: Reef, outing: Record, rival: Record?) {
         type="range"
         aria-label="Retrace the trip"
         min="0"
-        max={outing.track.size - 1}
+        max={record.track.size - 1}
         value={edit @moment}
       />
     </label>
-    <Spells track={outing.track}/>
+    <Spells track={record.track}/>
   </figure>
 }
 

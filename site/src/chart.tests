@@ -57,8 +57,8 @@ test "on a phone, the chart's names and numbers can be read without zooming" {
 }
 
 // Races a ghost for ten seconds without touching anything.
-fn race_home(rival: Record) -> BrowserTab {
-  tab = helpers.race(rival)
+fn race_home(ghost_record: Record) -> BrowserTab {
+  tab = helpers.race(ghost_record)
   wait(10s)
   helpers.head_home(tab)
   tab

@@ -1,10 +1,10 @@
 .glass { border-radius: 0.9rem; background: rgb(8 36 54 / 0.84); color: #fffbea }
 
-.bow, .corner, .helm { position: absolute; touch-action: var(--gestures); -webkit-user-select: none; user-select: none }
+.bow, .corner, .advice-and-reel { position: absolute; touch-action: var(--gestures); -webkit-user-select: none; user-select: none }
 .corner { top: 0.75rem; right: 0.75rem }
 .corner button { display: grid; place-content: center; width: 2.75rem; height: 2.75rem }
 
-.helm {
+.advice-and-reel {
   inset: auto 0.75rem 0.75rem;
   display: grid;
   justify-items: center;
@@ -88,7 +88,7 @@
 
 /* On a phone that's held sideways, the advice moves to the top, so that the pool stays in sight. */
 @media (max-height: 500px) and (min-width: 600px) {
-  .helm { top: 0.75rem; bottom: 0.3rem; align-content: space-between }
+  .advice-and-reel { top: 0.75rem; bottom: 0.3rem; align-content: space-between }
   .advice { max-width: calc(100% - 25rem); font-size: 0.95rem }
   .reel { padding: 0.3rem }
   .reel button { min-height: 3.2rem }

@@ -31,7 +31,7 @@ pub view Deck() {
       <Icon name={icons.pause}/>
     </TapButton>
   </TapPair>
-  <div class="helm">
+  <div class="advice-and-reel">
     <p class="advice glass tone-{@hint.tone.name}" role="status">{@hint.text}</p>
     <div class="reel glass">
       <ReelButton reel={:haul_in} label="Haul in" shortcut="Z"/>
@@ -60,8 +60,10 @@ view Tally() {
       <strong>{words.clock(@time_left)}</strong>
       <small>"to sunset"</small>
     </p>
-    if game.rival is some(rival) {
-      <p id="ghost-catch">"Ghost {words.kilograms(ghost.grams_by(rival, game.trip.time))}"</p>
+    if game.ghost_record is some(ghost_record) {
+      <p id="ghost-catch">
+        "Ghost {words.kilograms(ghost.grams_by(ghost_record, game.trip.time))}"
+      </p>
     }
   </div>
 }

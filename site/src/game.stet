@@ -37,12 +37,16 @@ pub live reel = if controls.is_piloted and @phase == :fishing {
 }
 
 // The best trip as it was when this race began, whatever becomes of the best.
-pub var rival: Record? = none
-pub live ghost_now = ghost.at(try @rival, @trip.time)
+pub var ghost_record: Record? = none
+
+// Where that ghost is, unless it has left.
+pub live ghost_now = ghost.at(try @ghost_record, @trip.time)
 
 // A race has its ghost's reef, wind and fish, and the pilot has no ghost.
-tested claim if @rival is some(rival) {
-  @phase != :ashore and rival.reef_name == @trip.reef.name and rival.seed == @trip.seed
+tested claim if @ghost_record is some(ghost_record) {
+  @phase != :ashore
+    and ghost_record.reef_name == @trip.reef.name
+    and ghost_record.seed == @trip.seed
 }
 
 pub fn go_ashore(chosen: Reef) {
@@ -50,17 +54,17 @@ pub fn go_ashore(chosen: Reef) {
   begin(:ashore, seed: 1)
 }
 
-pub fn set_out(rival: Record? = none) {
+pub fn set_out(ghost_record: Record? = none) {
   sound.wake()
   controls.reset()
-  begin(:fishing, seed: rival?.seed else Script.seed(), rival: rival)
+  begin(:fishing, seed: ghost_record?.seed else Script.seed(), ghost_record: ghost_record)
 }
 
 // Nothing of the last trip carries over.
-fn begin(first_phase: Phase, seed: Int, rival: Record? = none) {
+fn begin(first_phase: Phase, seed: Int, ghost_record: Record? = none) {
   attempt.reset()
   @trip = Trip(@waters, seed)
-  @rival = rival
+  @ghost_record = ghost_record
   @phase = first_phase
 }
 

@@ -230,10 +230,10 @@ pub fn weights(grams_by_reef: [(Str, Int)]) -> Text {
 pub fn damaged_weights() -> Text { weights([("Home Lagoon", 500)]).replace("500}}", "\"a lot") }
 
 // Saves a trip as its reef's only best, as another tab would.
-pub fn store_best(tab: BrowserTab, outing: Record, is_heard: Bool = true) {
+pub fn store_best(tab: BrowserTab, record: Record, is_heard: Bool = true) {
   var kept = Best()
-  expect kept.offer(outing, none)
-  name = outing.reef_name
+  expect kept.offer(record, none)
+  name = record.reef_name
   tab.store(:local, "bests", weights([(name, kept.grams)]), is_heard: is_heard)
   tab.store(:local, "best/{name}", kept.to_text(name), is_heard: is_heard)
 }

@@ -49,7 +49,7 @@ test "what's let go for the pilot stays let go, even once he has stopped, until 
   held.call_pilot()
   expect held.try_key(haul_key) and not held.is_piloted and held.reel() == :haul_in
 
-  // As ever, a key that's held through a pause takes hold again when it repeats.
+  // A key that's held through a pause takes hold again when it repeats.
   held.release_all()
   expect held.try_key(haul_key_repeating) and held.reel() == :haul_in
 }

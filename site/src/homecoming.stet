@@ -16,9 +16,14 @@ const time_to_notice = 2s
 pub view Homecoming(outing: Trip) {
   live whole = Record(outing)
 
-  <Account heading={headline(outing)} waters={outing.reef} outing={@whole} rival={game.rival}>
-    if game.rival is some(rival) {
-      verdict = ghost.verdict(@whole.score(), rival.score())
+  <Account
+    heading={headline(outing)}
+    waters={outing.reef}
+    record={@whole}
+    ghost_record={game.ghost_record}
+  >
+    if game.ghost_record is some(ghost_record) {
+      verdict = ghost.verdict(@whole.score(), ghost_record.score())
       <p id="verdict">{announce(verdict, attempt.has_pilot_fished)}</p>
     }
     best = bests.at(outing.reef.name)

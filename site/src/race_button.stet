@@ -4,7 +4,7 @@ import ./bests
 import ./game
 
 pub view RaceButton() {
-  if bests.at(game.waters.name).record is some(outing) {
-    <button on.click={game.set_out(rival: outing)}>"Race your best"</button>
+  if bests.at(game.waters.name).record is some(record) {
+    <button on.click={game.set_out(ghost_record: record)}>"Race your best"</button>
   }
 }

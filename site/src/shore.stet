@@ -18,8 +18,8 @@ pub view Shore() {
     Window.focus("see-best")
   }
 
-  if @shown is some(outing) {
-    <BestTrip outing={outing} on.close={close_trip()}/>
+  if @shown is some(record) {
+    <BestTrip record={record} on.close={close_trip()}/>
   } else {
     <Card on.look={@shown = value}/>
   }
@@ -50,8 +50,8 @@ view Card(on.look: Record) {
     <p class="about-reef">{game.waters.description}</p>
     <div class="choices">
       <button class="primary" on.click={game.set_out()}>"Push off"</button>
-      if bests.at(game.waters.name).record is some(outing) {
-        <button id="see-best" on.click={on.look(outing)}>"See your best"</button>
+      if bests.at(game.waters.name).record is some(record) {
+        <button id="see-best" on.click={on.look(record)}>"See your best"</button>
       }
       <RaceButton/>
     </div>

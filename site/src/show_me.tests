@@ -21,8 +21,8 @@ fn is_in_step(tab: BrowserTab, outing: Trip) -> Bool {
   center_of(tab, "#you") == outing.fix().canoe
 }
 
-// The button and the label.
-fn helm(tab: BrowserTab) -> Text { text_of(tab, ".pilot button, #piloted") }
+// What the pilot's button and his label say.
+fn pilot_panel(tab: BrowserTab) -> Text { text_of(tab, ".pilot button, #piloted") }
 
 const pilot_in_charge = "Take over H The pilot is fishing"
 const player_in_charge = "Show me H"
@@ -39,7 +39,7 @@ fn click(tab: BrowserTab, label: Str) {
 test "the pilot's fish are in the tally, on the end screen and on the chart" {
   set_time_limit(5m)
   tab = race(trip_a())
-  expect helm(tab) == player_in_charge
+  expect pilot_panel(tab) == player_in_charge
   click(tab, "Show me")
   expect_news(tab, 15.24s, strike)
   expect_news(tab, 26.55s - 15.24s, landing)
@@ -47,7 +47,7 @@ test "the pilot's fish are in the tally, on the end screen and on the chart" {
   expect_news(tab, 52.72s - 41.85s, landing)
   wait(60s - 52.72s)
   expect text_of(tab, ".tally p") == "1.0 kg 2 of 9 fish 5:00 to sunset Ghost 1.0 kg"
-  expect helm(tab) == pilot_in_charge and center_of(tab, "#ghost") == center_of(tab, "#you")
+  expect pilot_panel(tab) == pilot_in_charge and center_of(tab, "#ghost") == center_of(tab, "#you")
 
   head_home(tab)
   expect tab.texts(css("#landed li")) == ["1 Keeltail 0.5 kg", "2 Keeltail 0.5 kg"]
@@ -62,7 +62,7 @@ test "once the player takes over, the pilot leaves even a fish that's on the lin
   wait(20s)
   expect text_of(tab, ".held") == "Haul in Z"
   click(tab, "Take over")
-  expect helm(tab) == player_in_charge and text_of(tab, ".held") == ""
+  expect pilot_panel(tab) == player_in_charge and text_of(tab, ".held") == ""
   expect_news(tab, 55.25s - 20s, "The silk tore, and the fish is gone.")
 }
 
@@ -78,7 +78,7 @@ test "a pause stops the pilot, H does nothing in it, and the reel lights up as h
   wait(5s)
   expect is_in_step(tab, piloted(until: 10s).outing)
   tab.click("Keep fishing")
-  expect helm(tab) == pilot_in_charge
+  expect pilot_panel(tab) == pilot_in_charge
   expect_news(tab, 15.24s - 10s, strike)
   expect text_of(tab, ".held") == "Haul in Z"
   click(tab, "Pause")
@@ -96,14 +96,14 @@ test "every trip begins with the player in charge, whatever was pressed outside 
   tab.click("The Braids")
   tab.press("h")
   tab.click("Push off")
-  expect helm(tab) == player_in_charge
+  expect pilot_panel(tab) == player_in_charge
   tab.click("Show me")
   wait(5s)
   expect number_in(tab, "#line-out") > 28.0
   head_home(tab)
   if each(false, true) { tab.press("h") }
   tab.click("Fish again")
-  expect helm(tab) == player_in_charge
+  expect pilot_panel(tab) == player_in_charge
   wait(5s)
   expect number_in(tab, "#line-out") == 28.0
 }
@@ -149,12 +149,12 @@ test "keys that were held don't take over, though they repeat, and a press on th
   expect_news(tab, 15.24s - 3s, strike)
   for key in ["up", "h"] { tab.key_up(key) }
   wait(16s - 15.24s)
-  expect is_in_step(tab, piloted(until: 16s).outing) and helm(tab) == pilot_in_charge
+  expect is_in_step(tab, piloted(until: 16s).outing) and pilot_panel(tab) == pilot_in_charge
 
   tab.resize(390, 700)
   tab.point_at(css("#sea"), 110.0, 300.0)
   tab.pointer_down()
-  expect helm(tab) == player_in_charge
+  expect pilot_panel(tab) == player_in_charge
   tab.pointer_up()
   wait(2s)
   var taken_over = piloted(until: 16s).outing
@@ -171,13 +171,13 @@ test "H and the button each count once, however long a key is held" {
     tab.key_down(key)
     for _ in 0..repeats { tab.key_repeat(key) }
     tab.key_up(key)
-    expect helm(tab) == (if repeats % 2 == 0 { pilot_in_charge } else { player_in_charge })
+    expect pilot_panel(tab) == (if repeats % 2 == 0 { pilot_in_charge } else { player_in_charge })
   }
 
   tab.key_up("shift")
   for shortcut in ["ctrl+h", "alt+h", "meta+h"] {
     tab.press(shortcut)
-    expect helm(tab) == player_in_charge
+    expect pilot_panel(tab) == player_in_charge
   }
 }
 
@@ -189,9 +189,9 @@ test "a reel button that was held doesn't take over, and a new press of it does"
   tab.press("h")
   tab.key_repeat("enter")
   tab.key_up("enter")
-  expect helm(tab) == pilot_in_charge
+  expect pilot_panel(tab) == pilot_in_charge
   if each(false, true) { tab.key_down("enter") } else { tab.finger_down("Haul in", 10.0, 10.0) }
-  expect helm(tab) == player_in_charge and text_of(tab, ".held") == "Haul in Z"
+  expect pilot_panel(tab) == player_in_charge and text_of(tab, ".held") == "Haul in Z"
 }
 
 test "a tap on the button counts once, even while another finger paddles, unless it slides off" {
@@ -202,15 +202,15 @@ test "a tap on the button counts once, even while another finger paddles, unless
   tab.finger_up(finger: 2)
   tab.finger_move(css("#sea"), 110.0, 450.0)
   tab.finger_up()
-  expect helm(tab) == pilot_in_charge
+  expect pilot_panel(tab) == pilot_in_charge
 
   tab.finger_down("Take over", 10.0, 10.0)
   tab.finger_move(css("#sea"), 110.0, 450.0)
   tab.finger_up()
-  expect helm(tab) == pilot_in_charge
+  expect pilot_panel(tab) == pilot_in_charge
   tab.tap("Take over")
   wait(1s)
-  expect helm(tab) == player_in_charge
+  expect pilot_panel(tab) == player_in_charge
 }
 
 test "the button and the label are in sight, and cover nothing else, on any phone" {
@@ -258,7 +258,7 @@ test "a right click on the water leaves the pilot in charge, and a left one does
   tab = push_off()
   tab.press("h")
   tab.right_click(css("#sea"))
-  expect helm(tab) == pilot_in_charge
+  expect pilot_panel(tab) == pilot_in_charge
   tab.click(css("#sea"))
-  expect helm(tab) == player_in_charge
+  expect pilot_panel(tab) == player_in_charge
 }

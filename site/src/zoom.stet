@@ -13,7 +13,8 @@ task watch_zoom {
   }
 }
 
-// A phone's browser zooms out to keep to this limit. Others ignore it.
+// A phone's browser zooms out to keep to this limit. Others ignore it. Once the page is drawn, this
+// tag takes the place of the one in index.html, so keep the two alike.
 pub view Limit(can_zoom: Bool) {
   <meta
     name="viewport"

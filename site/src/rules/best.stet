@@ -35,18 +35,18 @@ pub fn Best.is_beaten_by(self, score: Score) -> Bool {
 
 // Keeps a trip if it holds the best, and says whether it does. `best_already_set` is the best that
 // the same trip set earlier, if it did, since a trip doesn't compete with itself.
-pub fn Best.offer(edit self, outing: Record, best_already_set: Score?) -> Bool {
-  spec grams = outing.prizes.sum(prize => prize.grams)
-  spec time = outing.prizes.last()?.time else 0s
+pub fn Best.offer(edit self, record: Record, best_already_set: Score?) -> Bool {
+  spec grams = record.prizes.sum(prize => prize.grams)
+  spec time = record.prizes.last()?.time else 0s
   spec time_to_beat = old @record?.prizes.last()?.time
   claim if grams <= 0 or grams < old @grams { not result }
   claim if grams > 0 and grams > old @grams { result }
   claim if grams > 0 and grams == old @grams and old @record is none { result }
   claim if grams > 0 and grams == old @grams and time_to_beat is some(earlier) {
-    result == (time < earlier or (time == earlier and best_already_set == outing.score()))
+    result == (time < earlier or (time == earlier and best_already_set == record.score()))
   }
 
-  claim if result { identical(@record, some(outing)) } else { identical(self, old self) }
+  claim if result { identical(@record, some(record)) } else { identical(self, old self) }
 
   // A best never gets lighter, and at the same weight it never gets slower or loses its trip.
   claim @grams >= old @grams
@@ -54,10 +54,10 @@ pub fn Best.offer(edit self, outing: Record, best_already_set: Score?) -> Bool {
     @time() is some(later) and later <= earlier
   }
 
-  score = outing.score()
+  score = record.score()
   is_own = score.grams > 0 and best_already_set == score and @record?.score() == score
   if not (is_own or @is_beaten_by(score)) { return false }
-  self = Best { grams: score.grams, record: outing }
+  self = Best { grams: score.grams, record: record }
   true
 }
 

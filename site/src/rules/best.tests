@@ -4,9 +4,9 @@ import ./reefs
 import ./trip { Trip }
 import ./vector { Vector }
 
-fn best_of(outing: Record) -> Best {
+fn best_of(record: Record) -> Best {
   var best = Best()
-  expect best.offer(outing, none)
+  expect best.offer(record, none)
   best
 }
 
@@ -53,40 +53,42 @@ type Few = Int where 1 <= it <= 3
 // One of three tabs that are fishing the same reef lands a fish, or ends its trip and sets out
 // again. A trip is known by its seed.
 type Deed = land(TabNumber, hectograms: Few, seconds: Few) | end_trip(TabNumber)
-data Outing { record: Record, best_already_set: Score? = none }
+data Attempt { record: Record, best_already_set: Score? = none }
 
 test "of trips that overlap, the best belongs to the first that reached the best score" (
   deeds: List<Deed>,
 ) {
   start = Record(Trip(reefs.all[0], 0))
   var best = Best()
-  var outings = List.filled_by(3, seed => Outing { record: Record { ..start, seed } })
+  var attempts = List.filled_by(3, seed => Attempt { record: Record { ..start, seed } })
   var catches = List<(Int, Int, Duration)>()
   for i, deed in deeds {
     tab = match deed {
       :land(tab, _, _) | :end_trip(tab) => tab
     }
 
-    edit outing = outings[tab]
+    edit attempt = attempts[tab]
     if deed is :land(_, hectograms, seconds) {
-      time = (outing.record.prizes.last()?.time else 0s) + 1s * seconds
-      outing.record.prizes.push(Prize {
+      time = (attempt.record.prizes.last()?.time else 0s) + 1s * seconds
+      attempt.record.prizes.push(Prize {
         species: :keeltail,
         grams: hectograms * 100,
         time,
         struck_at: Vector {},
       })
 
-      catches.push((outing.record.seed, outing.record.prizes.sum(prize => prize.grams), time))
+      catches.push((attempt.record.seed, attempt.record.prizes.sum(prize => prize.grams), time))
     }
 
-    is_best = best.offer(outing.record, outing.best_already_set)
-    outing.best_already_set = if is_best { outing.record.score() } else { none }
+    is_best = best.offer(attempt.record, attempt.best_already_set)
+    attempt.best_already_set = if is_best { attempt.record.score() } else { none }
 
     winner = catches.sorted_by(((_, grams, time)) => (-grams, time)).first()
     expect best.grams == (winner?.1 else 0) and best.time() == winner?.2
-    expect best.record?.seed == winner?.0 and is_best == (winner?.0 == outing.record.seed)
-    if deed is :end_trip(_) { outing = Outing { record: Record { ..start, seed: 3 + i } } }
+    expect best.record?.seed == winner?.0 and is_best == (winner?.0 == attempt.record.seed)
+    if deed is :end_trip(_) {
+      attempt = Attempt { record: Record { ..start, seed: 3 + i } }
+    }
   }
 }
 

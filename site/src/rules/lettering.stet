@@ -18,15 +18,15 @@ pub type Kind = number | name | scared
 pub data Label { kind: Kind, text: Text, place: Vector }
 
 // Each fish's number goes where it struck, and each pool's name below it, or as near as they can.
-pub fn labels(pools: [Pool], outing: Record, edges: Bounds, size: F64) -> List<Label> {
+pub fn labels(pools: [Pool], record: Record, edges: Bounds, size: F64) -> List<Label> {
   var wanted = List<Label>()
-  for i, prize in outing.prizes {
+  for i, prize in record.prizes {
     wanted.push(Label { kind: :number, text: "{i + 1}", place: prize.struck_at })
   }
 
   for i, pool in pools {
     middle = pool.water.center
-    if outing.scared.has(i) {
+    if record.scared.has(i) {
       wanted.push(Label { kind: :scared, text: "scared", place: middle })
     }
 
