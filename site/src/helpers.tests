@@ -10,6 +10,10 @@ import ./rules/vector { Vector }
 import ./script { Script }
 import ./words
 
+pub const no_bests: List<Text> = ["No catch yet", "No catch yet", "No catch yet"]
+pub const praise = "Your best catch here yet!"
+pub const both_offers: List<Text> = ["See your best", "Race your best"]
+
 // This lets a helper set the moves. A test that calls one needs a `Scripted` of its own.
 with Script = Scripted {}
 
@@ -58,6 +62,9 @@ pub fn points_of(tab: BrowserTab, selector: Str) -> Text {
 
 // What the first screen says of each reef's best.
 pub fn bests_shown(tab: BrowserTab) -> List<Text> { tab.texts(css(".reefs small")) }
+
+// What it offers besides "Push off".
+pub fn offers(tab: BrowserTab) -> List<Text> { tab.texts(css(".choices button"))[1..] }
 
 // Everything about the catch and the chart, at the end of the trip and in the middle of it.
 pub fn account(tab: BrowserTab) -> List<Text> {
@@ -163,6 +170,20 @@ pub fn follow_advice_until(tab: BrowserTab, news: Str) {
 // Returns the weight that the page announced.
 pub fn land_a_keeltail(tab: BrowserTab) -> Text {
   follow_advice_until(tab, "Keeltail landed: ")
+  "{number_in(tab, ".advice")} kg"
+}
+
+pub fn hook_a_keeltail(tab: BrowserTab) {
+  hold(tab, "up", 5.4s)
+  hold(tab, "x", 2s)
+  expect becomes_true(1m, () => text_of(tab, ".advice").starts_with("Keeltail on!"))
+}
+
+// Returns the weight that the page announced, as soon as it has.
+pub fn haul_it_in(tab: BrowserTab) -> Text {
+  tab.key_down("z")
+  expect becomes_true(1m, () => text_of(tab, ".advice").starts_with("Keeltail landed: "))
+  tab.key_up("z")
   "{number_in(tab, ".advice")} kg"
 }
 

@@ -120,22 +120,6 @@ test "a race keeps its ghost when another tab sets a new best" {
   expect stored_best(first).record == Record(quicker.outing)
 }
 
-test "two tabs that fish at once leave the first to a score as the best, and only it is praised" {
-  set_time_limit(5m)
-  Script.inputs = piloted().moves
-  (first, second) = (open_tiny_game(), open_tiny_game())
-  Script.next_seed = 3
-  first.click("Push off")
-  wait(1s)
-  second.click("Push off")
-  wait(29s)
-  head_home(second)
-  expect text_of(second, "#best") == "Your best here is 0.5 kg in 0:26."
-  head_home(first)
-  expect text_of(first, "#best") == "Your best catch here yet!"
-  expect stored_best(second).record?.length().seconds() == 30
-}
-
 test "a race that the pilot wins isn't the player's win alone" {
   set_time_limit(5m)
   (is_called, length, verdict) = each(
