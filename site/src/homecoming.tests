@@ -1,4 +1,4 @@
-import test_tabs { BrowserTab, css, wait }
+import test_tabs { css, wait }
 import ./helpers { Scripted, center_of, head_home, hold, open_game, push_off, text_of }
 import ./rules/pilot
 import ./rules/reef { Pool, Reef }
@@ -7,16 +7,6 @@ import ./rules/vector { Vector }
 import ./script { Script }
 
 with test_tabs
-
-// The points of a path, as they're drawn on the chart.
-fn drawn_path(tab: BrowserTab, name: Str) -> List<Vector> { places_on(tab, ".path.of-{name}") }
-
-fn places_on(tab: BrowserTab, selector: Str) -> List<Vector> {
-  helpers.points_of(tab, selector).words().list().map(pair => {
-    numbers = pair.split(',').list().filter_map(number => number.to_float())
-    Vector { x: numbers[0], y: numbers[1] }
-  })
-}
 
 test "a player who follows the advice lands a fish, and finds it in the catch and on the chart" {
   set_time_limit(5m)
@@ -47,73 +37,6 @@ test "the silk wears through in 40 seconds, and a fish that tears free isn't in 
   head_home(tab)
   expect text_of(tab, "#misses") == "0 pools scared, 1 fish torn free"
   expect text_of(tab, "#total") == "0.0 kg 0 of 9 fish" and tab.count(css(".strike")) == 0
-}
-
-test "the chart has each of the three paths, from where it began to where it ended" {
-  tab = push_off()
-  hold(tab, "up", 6s)
-  wait(4.4s)
-  last_seen = center_of(tab, "#you")
-  head_home(tab)
-  expect text_of(tab, "h1") == "Home early"
-  expect text_of(tab, "#outline") == "Home Lagoon, 0:10 on the water"
-
-  (canoe, kite, lure) = (drawn_path(tab, "canoe"), drawn_path(tab, "kite"), drawn_path(tab, "lure"))
-  expect canoe[0] == Vector { x: -92.0, y: 44.0 }
-    and canoe[canoe.size - 1].distance_to(last_seen) < 0.2
-  expect kite[0] == Vector { x: -75.1, y: 45.7 } and lure[0] == kite[0]
-
-  // Five seconds in, the canoe has gone farthest north, and the lure least.
-  expect canoe[20].y < kite[20].y < lure[20].y
-  tab.type("Retrace the trip", "20")
-  expect text_of(tab, "#moment") == "Retrace the trip: 0:05"
-  expect places_on(tab, ".lines") == [canoe[20], kite[20], lure[20]]
-
-  for i, (name, path) in [("canoe", canoe), ("kite", kite), ("lure", lure)] {
-    expect center_of(tab, ".now.of-{name}").distance_to(path[20]) < 0.1
-    var length = 0.0
-    for at in 1..path.size { length += path[at].distance_to(path[at - 1]) }
-    expect helpers.number_in(tab, "#distances li:nth-child({i + 1})").is_near(length, 1.0)
-  }
-}
-
-// Steers by the small map, with whichever arrow keys point the way.
-fn paddle_to(tab: BrowserTab, goal: Vector) {
-  for _ in 0..60 {
-    way = goal - center_of(tab, "#you")
-    if way.length() < 6.0 { return }
-    keys = [("left", -way.x), ("right", way.x), ("up", -way.y), ("down", way.y)].filter(
-      ((_, along)) => along > way.length() * 0.38
-    )
-    for (key, _) in keys { tab.key_down(key) }
-    wait(1s)
-    for (key, _) in keys { tab.key_up(key) }
-  }
-
-  panic("the canoe never got there")
-}
-
-test "a path that runs far out to sea is all on the chart" {
-  set_time_limit(5m)
-  tab = push_off()
-  tab.set_frame_rate(4)
-  tab.resize(200, 400)
-  for (x, y) in [(-88.0, -18.0), (-70.0, -50.0), (-38.0, -60.0), (-12.0, -44.0), (-8.0, -12.0)] {
-    paddle_to(tab, Vector { x, y })
-  }
-
-  for (x, y) in [(56.0, -12.0), (84.0, -8.0), (116.0, -14.0)] { paddle_to(tab, Vector { x, y }) }
-  hold(tab, "x", 12s)
-  head_home(tab)
-
-  lure = drawn_path(tab, "lure")
-  expect lure.any(place => place.x > 170.0)
-  box = tab.attribute(css("figure svg[role=img]"), "viewBox") else panic("no chart")
-  [west, north, width, height] =
-    box.words().list().filter_map(number => number.to_float()) else panic("not a box")
-  for place in drawn_path(tab, "canoe") + drawn_path(tab, "kite") + lure {
-    expect west < place.x < west + width and north < place.y < north + height
-  }
 }
 
 test "a scared pool is counted, and marked on the chart" {

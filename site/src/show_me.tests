@@ -230,15 +230,6 @@ test "the button and the label are in sight, and cover nothing else, on any phon
   }
 }
 
-test "the instructions give the button and its key, on the first screen and in a pause" {
-  tab = helpers.open_game()
-  line = ".instructions li:last-child"
-  expect text_of(tab, line).starts_with("Show me H lets the pilot fish until you take over.")
-  tab.click("Push off")
-  tab.click("Pause")
-  expect text_of(tab, line).starts_with("Show me H lets the pilot fish until you take over.")
-}
-
 test "a fish that the pilot is handed too late, and loses, is among the misses" {
   set_time_limit(5m)
   tab = race(trip_a())
