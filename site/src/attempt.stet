@@ -1,5 +1,6 @@
 // The player's attempt on a reef's best: how much of the present trip counts, and what came of
 // offering that to bests.stet. The loop in game.stet says when each of those may have changed.
+// This reads `game.trip` itself, since passing the trip in at each of the pilot's ticks is slower.
 import ./bests { Standing }
 import ./game
 import ./rules/credit { Credit }
