@@ -19,8 +19,19 @@ async function tapEach(tab, labels) {
   }
 }
 
+// Now and then the view glides on after a pinch, and a tap in that time presses nothing.
+async function waitForRest(tab) {
+  await tab.until("the view come to rest", () => tab.run(async () => {
+    let hasMoved = false;
+    visualViewport.addEventListener("scroll", () => (hasMoved = true), { once: true });
+    for (let i = 0; i < 10; i++) await new Promise(requestAnimationFrame);
+    return !hasMoved;
+  }));
+}
+
 // Scrolls to a button that the zoom may have put out of sight, as a player would, and taps it.
 async function reachFor(tab, label) {
+  await waitForRest(tab);
   await tab.run(label => {
     const button = [...document.querySelectorAll("button")].find(it => it.textContent === label);
     button.scrollIntoView({ block: "center", inline: "center" });
